@@ -1,0 +1,36 @@
+expect first_difference([], ["a"]) is none
+expect first_difference(["a", "b", "c"], ["a", "b"]) is none
+expect first_difference(["a", "b", "c"], ["a", "x", "y"]) == 1
+
+test "a term has one leader, who may say so again" {
+  var leaders = Leaders.new()
+  expect leaders.report(0, 7) is none and leaders.report(0, 7) is none
+  expect leaders.report(1, 8) is none
+  expect leaders.report(1, 7) == :two_leaders(7)
+}
+
+test "an old term is still watched after later ones" {
+  var leaders = Leaders.new()
+  expect leaders.report(0, Int.max_value()) is none and leaders.report(1, 0) is none
+  expect leaders.report(2, 0) == :two_leaders(0)
+}
+
+test "a node may lag behind, and report entries again" {
+  var logs = Logs.new(2)
+  expect logs.report(0, 1, ["a", "b", "c"]) is none
+  expect logs.report(1, 1, ["a"]) is none and logs.report(1, 2, []) is none
+  expect logs.report(0, 1, ["a"]) is none and logs.next_index(0) == 4
+  expect logs.report(1, 1, ["a", "b", "c", "d"]) is none and logs.next_index(1) == 5
+}
+
+test "the first index that differs is named" {
+  var logs = Logs.new(2)
+  expect logs.report(0, 1, ["a", "b", "c", "d"]) is none and logs.report(1, 1, ["a"]) is none
+  expect logs.report(1, 2, ["b", "x", "y"]) == :diverged(3)
+}
+
+test "a node can't take back its own entry" {
+  var logs = Logs.new(1)
+  expect logs.report(0, 1, ["a", "b"]) is none
+  expect logs.report(0, 2, ["x"]) == :diverged(2)
+}
