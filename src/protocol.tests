@@ -1,0 +1,40 @@
+fn entries_of(line: Str) -> List<Text> {
+  :commit(commit) = json.decode<Output>(line) else panic("it isn't a commit")
+  commit.normalized_entries()
+}
+
+test "inputs are written as README.md shows them" {
+  saved: Map<Text, RawJson> = Map.of_pairs([("term", json.encode_raw(3))])
+  expect json.encode(Input.init(Init { node: 0, node_count: 5, seed: 9, saved }))
+    == `{"type":"init","node":0,"node_count":5,"seed":9,"saved":{"term":3}}`
+  expect json.encode(Input.message(Incoming { from: 2, body: json.encode_raw("hi") }))
+    == `{"type":"message","from":2,"body":"hi"}`
+  expect json.encode(Input.submit(Submit { entry: "e1" })) == `{"type":"submit","entry":"e1"}`
+  expect json.encode(Input.tick(Time { tick: 7 })) == `{"type":"tick","tick":7}`
+}
+
+test "the type may come last, and a body may be any value" {
+  body = each("null", "1e999", `{"a":1,"a":2}`, "[".repeat(500) + "]".repeat(500))
+  output = json.decode<Output>("\{\"body\": {body}, \"to\": 1, \"type\": \"send\"}")
+  expect output is :send(outgoing) and outgoing.to == 1 and outgoing.body.text() == body
+}
+
+test "entries are compared by value" {
+  expect entries_of(`{"type":"commit","index":1,"entries":[{"b": 1.0, "a": "\u0041"}, null]}`)
+    == [`{"a":"A","b":1}`, "null"]
+}
+
+test "a line that's malformed or out of range is refused" {
+  line = each(
+    "",
+    "hello",
+    `{"type":"elected"}`,
+    `{"type":"leader"}`,
+    `{"type":"leader","term":1.5}`,
+    `{"type":"send","to":-1,"body":0}`,
+    `{"type":"commit","index":0,"entries":[]}`,
+    `{"type":"commit","index":1}`,
+  )
+
+  expect json.decode<Output>(line) fails json.Error { .. }
+}

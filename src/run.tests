@@ -1,0 +1,122 @@
+import ./protocol { Leader, Save }
+import ./schedule { FaultKind }
+
+fn calm_run() -> Run {
+  Run.new(Setup { seed: 1, node_count: 3, without: copy FaultKind.all })
+}
+
+fn led(term: Int) -> Output { :leader(Leader { term }) }
+
+fn committed(index: monitor.Index, entries: [Str]) -> Output {
+  :commit(Commit { index, entries: entries.map(entry => json.encode_raw(entry)) })
+}
+
+fn sent(to: Node, body: Str) -> Output { :send(Outgoing { to, body: json.encode_raw(body) }) }
+
+// Plays a tick in which each node writes these outputs.
+fn Run.play(edit self, outputs: [List<Output>]) {
+  @play_tick(round => Map.of(round.inputs.keys(), node => (node, Reply { outputs: outputs[node] })))
+}
+
+test "a second leader of a term fails the run" {
+  var run = calm_run()
+  run.play([[led(1)], [], []])
+  run.play([[led(1)], [led(2)], []])
+  expect run.failure is none
+  run.play([[], [], [led(1)]])
+  expect run.failure == :violation(:two_leaders(1)) and run.now == 2
+}
+
+test "diverging commits fail the run" {
+  var run = calm_run()
+  run.play([[committed(1, ["a", "b"])], [committed(1, ["a"])], []])
+  run.play([[], [committed(2, ["x"])], []])
+  expect run.failure == :violation(:diverged(2))
+}
+
+test "a node that breaks the protocol fails the run" {
+  (output, trouble) = each(
+    (committed(2, ["b"]), "committed index 2 before index 1"),
+    (sent(3, "hi"), "sent a message to n3, which doesn't exist"),
+    (Output.done(Time { tick: 5 }), "answered tick 0 with done for tick 5"),
+  )
+
+  var run = calm_run()
+  run.play([[], [output], []])
+  expect run.failure == :broken_node(1, trouble)
+}
+
+test "a crash doesn't hide a violation in the same tick" {
+  var run = calm_run()
+  run.play_tick(_ => Map.of_pairs([
+    (1, Reply { outputs: [led(1)] }),
+    (0, Reply { outputs: [led(1)], trouble: "exited with code 1" }),
+  ]))
+
+  expect run.failure == :violation(:two_leaders(1))
+}
+
+test "a kill can come anywhere after the last report" {
+  outputs = [sent(0, "a"), led(1), sent(0, "b"), sent(0, "c")]
+  expect List.filled_by(4, point => count_before_kill(outputs, u32(point))) == [2, 3, 4, 2]
+}
+
+// Each node writes to every node in every tick, and then saves the tick. A body names its sender,
+// its receiver and its tick.
+fn chatter(round: Round, node_count: Size) -> Map<Node, Reply> {
+  Map.of(round.inputs.keys(), node => {
+    var outputs = List.filled_by(node_count, to => sent(to, "{node}>{to}@{round.tick}"))
+    outputs.push(:save(Save { key: "tick", value: json.encode_raw(round.tick) }))
+    (node, Reply { outputs })
+  })
+}
+
+test "what the nodes are given agrees with the partitions, drops and saves on record" (seed: u64) {
+  var run = Run.new(Setup { seed, node_count: 3 })
+  var sides: List<Int> = [0, 0, 0], dropped = Set<Text>(), saved = Map<Node, Text>()
+  for _ in 0..100 {
+    seen = run.events.size
+    var inputs = Map<Node, List<Input>>()
+    run.play_tick(round => {
+      inputs = round.inputs
+      chatter(round, 3)
+    })
+
+    saved_before = saved
+    for event in run.events[seen..] {
+      match event.action {
+        :partitioned(partition) => sides = partition.sides
+        :healed => sides = [0, 0, 0]
+        :dropped(message, _) | :sent(message, :dropped(_)) => expect dropped.add(message.body)
+        :saved(node, _, value) => saved[node] = value
+        else => {}
+      }
+    }
+
+    for node, received in inputs {
+      for input in received {
+        if input is :init(init) {
+          expect init.saved.get("tick").map(value => value.json()) == saved_before.get(node)
+        } else if input is :message(incoming) {
+          expect incoming.body.text().starts_with("\"{incoming.from}>{node}@")
+          expect sides[incoming.from] == sides[node] and not dropped.has(incoming.body.text())
+        }
+      }
+    }
+  }
+
+  expect run.failure is none and dropped.size == run.relay.dropped.size
+}
+
+test "the order that replies come in makes no difference" (seed: u64) {
+  var one = Run.new(Setup { seed, node_count: 3 }), other = Run.new(Setup { seed, node_count: 3 })
+  for _ in 0..50 {
+    one.play_tick(round => chatter(round, 3))
+    other.play_tick(round => {
+      replies = chatter(round, 3)
+      Map.of(replies.keys().reversed(), node => (node, replies[node]))
+    })
+  }
+
+  expect one.events == other.events
+}
