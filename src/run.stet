@@ -10,8 +10,8 @@ import ./schedule { Kill, Schedule, Setup }
 // What to do with the nodes in one tick, in the order of the last three fields.
 pub data Round { tick: Tick, starts: List<Node>, inputs: Map<Node, List<Input>>, kill: Node? }
 
-// What a node wrote in one tick. `trouble` says what it did in place of finishing, as in "exited
-// with code 1".
+// What a node wrote in one tick, up to its `done`. `trouble` says what it did in place of
+// finishing, as in "exited with code 1".
 pub data Reply { outputs: List<Output> = [], trouble: Text? = none }
 
 pub type Failure = violation(Violation) | broken_node(Node, trouble: Text)
@@ -172,7 +172,7 @@ fn Run.take_output(edit self, node: Node, output: Output, was_killed: Bool = fal
       if @leaders.report(node, leader.term) is some(violation) { return :violation(violation) }
     }
     :commit(commit) => return @commit(node, commit)
-    :done(time) => return :broken_node(node, "answered tick {@now} with done for tick {time.tick}")
+    :done(_) => panic("a reply ends before its done")
   }
 
   none

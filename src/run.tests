@@ -38,7 +38,6 @@ test "a node that breaks the protocol fails the run" {
   (output, trouble) = each(
     (committed(2, ["b"]), "committed index 2 before index 1"),
     (sent(3, "hi"), "sent a message to n3, which doesn't exist"),
-    (Output.done(Time { tick: 5 }), "answered tick 0 with done for tick 5"),
   )
 
   var run = calm_run()

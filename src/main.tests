@@ -1,0 +1,76 @@
+// These run the real main on a simulated machine, with nodes that play scripts.
+import exec { Script, ScriptStep }
+import server/scenarios { CommandResult, run_command }
+
+with scenarios
+
+// The steps of a node that waits for a tick, and answers with these lines.
+fn answer(tick: Int, lines: Str = "") -> List<ScriptStep> {
+  [:read_until("\"tick\":{tick}}\n"), :stdout("{lines}\{\"type\":\"done\",\"tick\":{tick}}\n")]
+}
+
+const leader = "\{\"type\":\"leader\",\"term\":4}\n"
+
+// Runs two ticks with no faults, with one node for each script.
+fn check_nodes(scripts: [Script]) -> CommandResult {
+  for script in scripts { Exec.register_once("node", script) }
+  run_command(
+    "run --seed 1 --nodes {scripts.size} --ticks 2 --without kill --without partition node"
+  )
+}
+
+fn node(steps: List<ScriptStep>) -> Script { Script { steps: steps + [:read_to_end] } }
+
+fn with_tool(scene: fn()) { scenarios.run(main, autostart: false, scene) }
+
+test "nodes work on a tick at the same time" {
+  with_tool(() => {
+    slow = node([ScriptStep.sleep(6s)] + answer(0) + answer(1))
+    started = Clock.monotonic()
+    expect check_nodes([slow, slow, slow]).exit_code == 0
+    expect Clock.monotonic() - started < 7s
+  })
+}
+
+test "two leaders exit with 1" {
+  with_tool(() => {
+    result = check_nodes([node(answer(0, leader) + answer(1)), node(answer(0) + answer(1, leader))])
+    expect result.exit_code == 1
+  })
+}
+
+test "a line may arrive in pieces" {
+  with_tool(() => {
+    pieces = node([:stdout(`{"type":"do`), :sleep(1s), :stdout("ne\",\"tick\":0}\r\n")] + answer(1))
+    expect check_nodes([pieces]).exit_code == 0
+  })
+}
+
+test "a node that crashes, hangs or talks nonsense exits with 3" {
+  (script, trouble) = each(
+    (Script { steps: answer(0), code: 9 }, "exited with code 9"),
+    (node(answer(0)), "didn't finish the tick within 10s"),
+    (node(answer(0, "hello\n")), "wrote a line that isn't in the protocol"),
+    (node([:stdout("\{\"type\":\"done\",\"tick\":5}\n")]), "answered tick 0 with done for tick 5"),
+  )
+
+  with_tool(() => {
+    result = check_nodes([node(answer(0) + answer(1)), script])
+    expect result.exit_code == 3 and result.stdout.contains(trouble)
+  })
+}
+
+test "a program that can't start, or a bad option, exits with 2" {
+  with_tool(() => {
+    expect check_nodes([Script { runnable: false }]) == CommandResult {
+      exit_code: 2,
+      stderr: "leadercheck: can't start node: it isn't a program\n",
+    }
+
+    for option in [
+      "--nodes 0", "--ticks 0", "--runs 0", "--seed -1", "--timeout 0s", "--without rain",
+    ] {
+      expect run_command("run {option} node").exit_code == 2
+    }
+  })
+}

@@ -1,0 +1,146 @@
+// Runs each node as a child process, and talks to all of them at once over their stdin and stdout.
+import children { Children }
+import exec
+import json
+import streams
+import system
+import tasks
+import ./monitor { Node }
+import ./protocol { Output }
+import ./relay { Tick }
+import ./run { Reply, Round }
+
+// The node's program didn't start. That says nothing about its consensus.
+pub data CannotStart { reason: LogLine }
+
+type Process { lines: streams.LineReader, unread: List<u8> = [], exit: exec.ExitStatus? = none }
+
+// Dropping this kills the nodes.
+pub type Processes {
+  command: Command,
+  timeout: Duration,
+  children: Children<Node>,
+  by_node: Map<Node, Process> = Map(),
+}
+
+// `timeout` is the real time that a node has to finish a tick.
+pub fn Processes.new(take command: Command, timeout: Duration) -> Processes {
+  Processes { command, timeout, children: Children<Node>.new(max_queued_bytes: system.no_limit) }
+}
+
+pub fn Processes.exchange(edit self, round: Round) -> Map<Node, Reply> {
+  for node in round.starts { @start(node) }
+  for node, inputs in round.inputs {
+    var lines = ""
+    for input in inputs { lines.add("{json.encode(input)}\n") }
+
+    // If the node has closed its input, it will be seen to exit or to miss its deadline.
+    _ = @children.send(node, lines)
+  }
+
+  replies = @collect_replies(round.inputs.keys(), round.tick)
+  if round.kill is some(node) { @kill(node) }
+  replies
+}
+
+pub fn Processes.stop_all(edit self) { @children.stop_all() }
+
+fn Processes.start(edit self, node: Node) {
+  options = exec.Start {
+    input: :pipe,
+    output: :pipe,
+    error: :inherit,
+    // A node may be a script, and killing it has to kill whatever it started.
+    group: :tree(0s),
+    input_permit: exec.any_input(),
+  }
+
+  started = exec.start(@command, options)
+  match started {
+    :started(_) => {}
+    :not_runnable => fail CannotStart { reason: "it isn't a program" }
+    :failed(e) => fail CannotStart { reason: "{e}" }
+  }
+
+  if not @children.add(node, started, stop: exec.StopOptions { signal: :kill }) {
+    panic("a node is only started after its last process has gone")
+  }
+
+  @by_node[node] = Process { lines: streams.LineReader.new(system.no_limit) }
+}
+
+fn Processes.kill(edit self, node: Node) {
+  @children.stop(node)
+  while @by_node[node].exit is none and not tasks.is_canceled() { @receive() }
+  _ = @by_node.swap_remove(node)
+}
+
+// Waits until each node has finished the tick, or has shown that it won't.
+fn Processes.collect_replies(edit self, take nodes: List<Node>, tick: Tick) -> Map<Node, Reply> {
+  deadline = Clock.monotonic() + @timeout
+  var replies = Map.of(nodes, node => (node, Reply {})), waiting = nodes
+  loop {
+    waiting.retain(node => not @by_node[node].read_reply(edit replies[node], tick))
+    time_left = deadline - Clock.monotonic()
+    if waiting.is_empty() or time_left <= 0s or tasks.is_canceled() { break }
+    tasks.limit_waits(time_left, () => @receive())
+  }
+
+  for node in waiting {
+    replies[node].trouble = "didn't finish the tick within {@timeout}"
+  }
+
+  replies
+}
+
+fn Processes.receive(edit self) {
+  @children.wait()
+  while @children.next() is some(event) {
+    match event {
+      :output(node, bytes) => @by_node[node].unread.extend(bytes)
+      :exited(node, result) => @by_node[node].exit = result.status
+      :error(_, _) | :writable(_) => {}
+    }
+  }
+}
+
+// Adds the lines that have come so far to `reply`, and returns true if it's complete. Whatever
+// follows `done` is left for the next tick, so it doesn't matter how the output was cut into
+// chunks.
+fn Process.read_reply(edit self, edit reply: Reply, tick: Tick) -> Bool {
+  while @next_line() {
+    output = json.decode<Output>(@lines.line()) catch e {
+      line = @lines.line().utf8_lossy()
+      reply.trouble = "wrote a line that isn't in the protocol ({e}): {line.first_bytes(200)}"
+      return true
+    }
+
+    match take output {
+      :done(time) => {
+        if time.tick != tick {
+          reply.trouble = "answered tick {tick} with done for tick {time.tick}"
+        }
+
+        return true
+      }
+      other => reply.outputs.push(other)
+    }
+  }
+
+  reply.trouble = @exit.map(status => describe_exit(status))
+  @exit is not none
+}
+
+fn Process.next_line(edit self) -> Bool {
+  @lines.next_from_buffer(edit @unread, false) catch _ { panic("lines have no limit") }
+}
+
+fn describe_exit(status: exec.ExitStatus) -> Text {
+  match status {
+    :exited(code) => "exited with code {code}"
+    :killed(signal) => "died of signal {signal}"
+    :needs_terminal => "tried to use the terminal"
+    :failed(e) => "couldn't be reached: {e}"
+    :not_runnable | :timed_out | :too_large | :canceled => "was stopped"
+  }
+}
