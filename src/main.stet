@@ -6,6 +6,7 @@ import cli
 import exec
 import io
 import ./processes { CannotStart, Processes }
+import ./report
 import ./run { Run }
 import ./schedule { FaultKind, NodeCount, Setup }
 
@@ -50,12 +51,9 @@ fn check(command: Command, options: Options) -> u8 {
       Setup { seed, node_count: options.nodes, without: copy options.without },
       options,
     )
-    match state.failure {
-      none => io.write_stdout("seed {seed}: ok\n")
-      some(failure) => {
-        io.write_stdout("seed {seed}: FAILED: {failure}\n")
-        return if failure is :violation(_) { 1 } else { 3 }
-      }
+    io.write_stdout(report.outcome(state))
+    if state.failure is some(failure) {
+      return if failure is :violation(_) { 1 } else { 3 }
     }
 
     seed = seed +% 1

@@ -36,6 +36,9 @@ test "two leaders exit with 1" {
   with_tool(() => {
     result = check_nodes([node(answer(0, leader) + answer(1)), node(answer(0) + answer(1, leader))])
     expect result.exit_code == 1
+    expect result.stdout.starts_with(
+      "seed 1: FAILED at tick 1: n0 and n1 were both leader of term 4\n"
+    )
   })
 }
 

@@ -1,0 +1,131 @@
+// Puts the outcome of a run into words.
+import printf
+import ./history { Action, Event }
+import ./monitor { Node, Violation }
+import ./relay { Fate, Message, Partition }
+import ./run { Run }
+import ./schedule { FaultKind, Schedule }
+
+// One line for a run that passed. For one that failed, all that's needed to understand and replay
+// it.
+pub fn outcome(state: Run) -> Text {
+  failure = state.failure else return "{summary(state)}\n"
+  (headline, evidence) = match failure {
+    :violation(violation) => explain_violation(state.events, violation)
+    :broken_node(node, trouble) => ("n{node} {trouble}", last_tick(state))
+  }
+
+  lines = ["seed {state.schedule.setup.seed}: FAILED at tick {state.now}: {headline}", ""]
+    + fault_schedule(state)
+    + [""]
+    + evidence
+    + ["", "To replay it, run the same nodes with: {replay_options(state)}"]
+
+  // Nodes wrote parts of these lines.
+  lines.map(line => printf.replace_control_chars(line) + "\n").join("")
+}
+
+fn summary(state: Run) -> Text {
+  committed = state.logs.by_node.map(log => log.size).max() else panic("there's at least one node")
+  counts = [
+    state.leaders.by_term.size.with_noun("election won", "elections won"),
+    committed.with_noun("entry committed", "entries committed"),
+    state.events
+      .count(event => event.action is :partitioned(_))
+      .with_noun("partition", "partitions"),
+    state.events.count(event => event.action is :killed(_)).with_noun("kill", "kills"),
+    "{state.relay.dropped.size} of {state.relay.sent_count} messages dropped",
+  ]
+
+  // Nodes that do nothing break no rule, and that mustn't pass for a good result.
+  verdict = if committed == 0 { "ok, but nothing was committed" } else { "ok" }
+  "seed {state.schedule.setup.seed}: {verdict} ({counts.join(", ")})"
+}
+
+fn explain_violation(events: [Event], violation: Violation) -> (Text, List<Text>) {
+  stretch = history.shortest_stretch(events, violation) else panic("every report is recorded")
+  shown = events[stretch.first..stretch.last + 1]
+  headline = match (violation, events[stretch.first].action, events[stretch.last].action) {
+    (:two_leaders(term), :led(a, _), :led(b, _)) => "n{a} and n{b} were both leader of term {term}"
+    (:diverged(index), :committed(a, a_start, a_entries), :committed(b, b_start, b_entries)) => {
+      entries = "n{a} had {a_entries[index - a_start]}, and n{b} has {b_entries[index - b_start]}"
+      "committed logs first differ at index {index}: {entries}"
+    }
+    else => panic("a stretch begins and ends with the reports that contradict each other")
+  }
+
+  (headline, ["Shortest stretch that shows it ({shown.size} events):"] + shown.map(event_line))
+}
+
+fn last_tick(state: Run) -> List<Text> {
+  shown = state.events.filter(event => event.tick == state.now)
+  ["Events in that tick ({shown.size}):"] + shown.map(event_line)
+}
+
+fn fault_schedule(state: Run) -> List<Text> {
+  faults = state.events.filter(
+    event => event.action is :partitioned(_) | :healed | :killed(_) | :restarted(_)
+  )
+  ["Fault schedule:", "  {message_faults(state.schedule)}"] + faults.map(event_line)
+}
+
+fn message_faults(plan: Schedule) -> Text {
+  rates: [(FaultKind, Size, Str); 4] = [
+    (:drop, plan.rates.drop_percent, "dropped"),
+    (:delay, plan.rates.delay_percent, "delayed"),
+    (:reorder, plan.rates.reorder_percent, "reordered"),
+    (:duplicate, plan.rates.duplicate_percent, "duplicated"),
+  ]
+
+  parts = rates.map(
+    ((kind, percent, verb)) => "{if plan.setup.allows(kind) { percent } else { 0 }}% {verb}"
+  )
+  "messages: {parts.join(", ")}, with lags of up to {plan.rates.max_lag} ticks"
+}
+
+// A shorter run is a prefix of a longer one, so the replay stops at the tick that failed.
+fn replay_options(state: Run) -> Text {
+  setup = state.schedule.setup
+  var options = "--seed {setup.seed} --nodes {setup.node_count} --ticks {state.now + 1}"
+  for kind in setup.without { options.add(" --without {kind.name}") }
+  options
+}
+
+fn event_line(event: Event) -> Text { "  tick {event.tick}: {describe(event.action)}" }
+
+fn describe(action: Action) -> Text {
+  match action {
+    :partitioned(partition) => "partition {describe_partition(partition)}"
+    :healed => "partition healed"
+    :restarted(node) => "n{node} restarted"
+    :killed(node) => "n{node} killed"
+    :submitted(node, entry) => "client submitted \"{entry}\" to n{node}"
+    :sent(message, fate) => "{route(message)} sent{describe_fate(fate)}: {message.body}"
+    :delivered(message) => "{route(message)} delivered: {message.body}"
+    :dropped(message, reason) => "{route(message)} dropped ({reason.description})"
+    :saved(node, key, value) => "n{node} saved {key}: {value}"
+    :save_lost(node, key) => "n{node} didn't live to save {key}"
+    :led(node, term) => "n{node} is LEADER of term {term}"
+    :committed(node, index, entries) =>
+      "n{node} COMMITTED from index {index}: [{entries.join(",")}]"
+  }
+}
+
+fn route(message: Message) -> Text { "#{message.id} n{message.from}->n{message.to}" }
+
+fn describe_fate(fate: Fate) -> Text {
+  match fate {
+    :on_time => ""
+    :dropped(reason) => ", and dropped ({reason.description})"
+    :delayed(ticks) => ", and delayed by {ticks}"
+    :reordered(ticks) => ", and reordered by {ticks}"
+    :duplicated(ticks) => ", and duplicated after {ticks}"
+  }
+}
+
+// As in "n0 n2 | n1".
+pub fn describe_partition(partition: Partition) -> Text {
+  var groups = Map<Int, List<Text>>()
+  for node, side in partition.sides { groups.get_or_insert(side, []).push("n{node}") }
+  groups.values().map(names => names.join(" ")).join(" | ")
+}
