@@ -1,4 +1,5 @@
 // leadercheck run [OPTIONS] PROGRAM [ARGUMENT...]
+// leadercheck sample-node [--bug BUG]
 //
 // Exits with 0 if every run passed, 1 for a violation, 2 if it couldn't do the check, and 3 if a
 // node crashed, hung or broke the protocol.
@@ -8,12 +9,16 @@ import io
 import ./processes { CannotStart, Processes }
 import ./report
 import ./run { Run }
+import ./sample/node
+import ./sample/raft { Bug }
 import ./schedule { FaultKind, NodeCount, Setup }
 
 // Checks a consensus implementation for split brains and lost writes.
 type Leadercheck =
   // run PROGRAM as each node, under faults
   | run(program: cli.Setting, arguments: cli.Rest, Options)
+  // be a Raft node to try it on
+  | sample_node(SampleOptions)
 
 data Options {
   seed: u64?,                // the first run's seed (default: a random one)
@@ -24,10 +29,15 @@ data Options {
   timeout: Timeout = 10s,    // the real time that a node has to finish a tick
 }
 
+data SampleOptions {
+  bug: Bug?,  // a mistake to make
+}
+
 type Count = Int where it >= 1, "has to be at least 1"
 type Timeout = Duration where it > 0s, "has to be more than 0s"
 
 Leadercheck is cli.Cli
+SampleOptions is cli.Cli { bug as "--bug BUG" }
 
 Options is cli.Cli {
   without as "--without FAULT", timeout as "--timeout DURATION"
@@ -63,15 +73,21 @@ fn check(command: Command, options: Options) -> u8 {
 }
 
 fn main() -> u8 {
-  :run(program, arguments, options) = cli.read<Leadercheck>("leadercheck") catch e {
-    return cli.report(e)
-  }
-
-  check(exec.any_program(program.setting(), arguments.texts()), options) catch e {
-    match e {
-      CannotStart(cause) =>
-        io.report(2, "leadercheck: can't start {program.text()}: {cause.reason}")
-      io.Error(cause) => io.report(2, "leadercheck: output was lost: {cause}")
+  subcommand = cli.read<Leadercheck>("leadercheck") catch e { return cli.report(e) }
+  match subcommand {
+    :run(program, arguments, options) => check(
+      exec.any_program(program.setting(), arguments.texts()),
+      options,
+    ) catch e {
+      match e {
+        CannotStart(cause) =>
+          io.report(2, "leadercheck: can't start {program.text()}: {cause.reason}")
+        io.Error(cause) => io.report(2, "leadercheck: output was lost: {cause}")
+      }
+    }
+    :sample_node(options) => {
+      node.serve(options.bug) catch e { return io.report(2, "leadercheck: sample-node: {e}") }
+      0
     }
   }
 }

@@ -77,3 +77,22 @@ test "a program that can't start, or a bad option, exits with 2" {
     }
   })
 }
+
+test "sample nodes are killed and restarted as processes, and each seed gets a line" {
+  scenarios.run(main, autostart: false, other_programs: _ => main(), () => {
+    result = run_command("run --seed 1 --runs 2 --nodes 3 --ticks 250 leadercheck sample-node")
+    expect result.exit_code == 0 and result.stderr == ""
+    expect result.stdout.lines().map(line => line.first_bytes(12))
+      == ["seed 1: ok (", "seed 2: ok ("]
+    expect Exec.signals.has(:kill) and Exec.calls.size > 6
+  })
+}
+
+test "the runs stop at the first that fails, and its replay prints the same" {
+  scenarios.run(main, autostart: false, other_programs: _ => main(), () => {
+    buggy = "leadercheck sample-node --bug vote-for-stale"
+    first = run_command("run --seed 1 --runs 9 --nodes 3 {buggy}")
+    (_, some(options)) = first.stdout.cut_text("run the same nodes with: ") else panic("no replay")
+    expect first.exit_code == 1 and run_command("run {options.trim()} {buggy}") == first
+  })
+}

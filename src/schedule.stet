@@ -6,7 +6,8 @@ import ./relay { Fate, Partition, Tick }
 
 pub type FaultKind = drop | delay | reorder | duplicate | partition | kill
 
-pub type NodeCount = Size where it >= 1, "has to be at least 1"
+// Each node is a process, and Linux has no more process ids than this.
+pub type NodeCount = Int where 1 <= it <= 4_194_304
 
 // All that the schedule depends on.
 pub data Setup { seed: u64, node_count: NodeCount, without: List<FaultKind> = [] }
