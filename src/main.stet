@@ -6,6 +6,7 @@
 import cli
 import exec
 import io
+import ./event_log
 import ./processes { CannotStart, Processes }
 import ./report
 import ./run { Run }
@@ -21,12 +22,13 @@ type Leadercheck =
   | sample_node(SampleOptions)
 
 data Options {
-  seed: u64?,                // the first run's seed (default: a random one)
-  runs: Count = 1,           // how many seeds to try, counting up, until one fails
-  nodes: NodeCount = 5,      // the size of the cluster
-  ticks: Count = 2000,       // the length of each run
-  without: List<FaultKind>,  // leave out a kind of fault
-  timeout: Timeout = 10s,    // the real time that a node has to finish a tick
+  seed: u64?,                        // the first run's seed (default: a random one)
+  runs: Count = 1,                   // how many seeds to try, counting up, until one fails
+  nodes: NodeCount = 5,              // the size of the cluster
+  ticks: Count = 2000,               // the length of each run
+  without: List<FaultKind>,          // leave out a kind of fault
+  timeout: Timeout = 10s,            // the real time that a node has to finish a tick
+  log: event_log.Detail = :nothing,  // what to log to standard error
 }
 
 data SampleOptions {
@@ -40,13 +42,15 @@ Leadercheck is cli.Cli
 SampleOptions is cli.Cli { bug as "--bug BUG" }
 
 Options is cli.Cli {
-  without as "--without FAULT", timeout as "--timeout DURATION"
+  without as "--without FAULT", timeout as "--timeout DURATION", log as "--log DETAIL"
 }
 
 fn play(command: Command, setup: Setup, options: Options) -> Run {
   var state = Run.new(setup), nodes = Processes.new(command, options.timeout)
   while state.now < options.ticks and state.failure is none {
+    logged = state.events.size
     state.play_tick(round => nodes.exchange(round))
+    event_log.log(state.events[logged..], setup.seed, options.log)
   }
 
   nodes.stop_all()

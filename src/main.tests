@@ -96,3 +96,19 @@ test "the runs stop at the first that fails, and its replay prints the same" {
     expect first.exit_code == 1 and run_command("run {options.trim()} {buggy}") == first
   })
 }
+
+test "the log has every fault and report, and a seed repeats it" {
+  scenarios.run(main, autostart: false, other_programs: _ => main(), () => {
+    arguments = "--seed 1 --nodes 3 --ticks 100 leadercheck sample-node"
+    result = run_command("run --log faults {arguments}")
+    expect result.stdout
+      == "seed 1: ok (2 elections won, 2 entries committed, 4 partitions, 16 kills, 21 of 34 messages dropped)\n"
+    for (kind, count) in [("leader", 2), ("partitioned", 4), ("killed", 16), ("dropped", 21)] {
+      expect result.stderr.lines().count(line => line.starts_with("info: {kind} seed=1 ")) == count
+    }
+
+    everything = run_command("run --log everything {arguments}").stderr
+    expect everything.lines().any(line => line.starts_with("debug: delivered "))
+    expect everything.lines().filter(line => line.starts_with("info: ")) == result.stderr.lines()
+  })
+}
