@@ -1,0 +1,81 @@
+#!/bin/sh
+# Runs the built checker on real processes.
+set -e
+
+# Runs the checker, with its output in out and err, and insists on an exit code.
+check() {
+  expected=$1
+  shift
+  code=0
+  "$PROGRAM" run "$@" >out 2>err || code=$?
+  if [ "$code" != "$expected" ]; then
+    echo "exit code $code, and not $expected, from: $*"
+    cut -c 1-200 out err | head -n 40
+    exit 1
+  fi
+}
+
+# A correct cluster passes, and its seed repeats every event.
+check 0 --seed 4 --log everything "$PROGRAM" sample-node
+grep -q '^seed 4: ok (' out
+mv err first.log
+check 0 --seed 4 --log everything "$PROGRAM" sample-node
+cmp first.log err
+for fault in dropped delayed reordered duplicated partitioned healed killed restarted; do
+  grep -q "^info: $fault " err
+done
+
+# A split brain is caught, and the options that are printed replay it.
+check 1 --seed 23 --runs 5 --nodes 3 "$PROGRAM" sample-node --bug forget-vote
+grep -q '^seed 24: FAILED at tick 141: n1 and n0 were both leader of term 7$' out
+tail -n +2 out >failure
+check 1 $(sed -n 's/^To replay it, .*: //p' failure) "$PROGRAM" sample-node --bug forget-vote
+cmp failure out
+
+# So is a lost write.
+check 1 --seed 3 --nodes 3 "$PROGRAM" sample-node --bug save-late
+grep -q 'committed logs first differ at index 25' out
+
+# Nodes that don't work.
+check 2 ./missing
+check 3 --seed 1 sh -c 'echo broken >&2; exit 7'
+grep -q 'n0 exited with code 7' out
+grep -q broken err
+check 3 --seed 1 --timeout 200ms sleep 60
+grep -q "n0 didn't finish the tick within 200ms" out
+check 3 --seed 1 yes
+grep -q "n0 wrote a line that isn't in the protocol" out
+
+# Killing a node kills what it started, and nothing outlives the checker.
+check 0 --seed 1 --nodes 3 --ticks 100 sh -c 'sleep 60 & echo $! >>pids; "$0" sample-node' "$PROGRAM"
+[ "$(wc -l <pids)" -gt 3 ]
+for pid in $(cat pids); do
+  if kill -0 "$pid" 2>/dev/null; then
+    echo "process $pid was left running"
+    exit 1
+  fi
+done
+
+# Messages far larger than a pipe, going both ways at once, neither block nor lose a byte.
+cat >bulky.py <<'END'
+import json, sys
+body = "x" * 1_000_000
+for line in sys.stdin:
+    got = json.loads(line)
+    if got["type"] == "init":
+        peer = (got["node"] + 1) % got["node_count"]
+    if got["type"] == "message":
+        assert got["body"] == body
+    if got["type"] in ("init", "message"):
+        print(json.dumps({"type": "send", "to": peer, "body": body}))
+    if got["type"] == "tick":
+        print(json.dumps({"type": "done", "tick": got["tick"]}), flush=True)
+END
+check 0 --seed 9 --nodes 3 --ticks 20 --without kill --log everything python3 bulky.py
+[ "$(grep -c '^debug: delivered ' err)" -gt 10 ]
+
+# A large cluster, and a long run.
+check 0 --seed 9 --nodes 51 --ticks 500 "$PROGRAM" sample-node
+grep -q '^seed 9: ok (' out
+check 0 --seed 9 --ticks 20000 "$PROGRAM" sample-node
+grep -q '^seed 9: ok (' out
