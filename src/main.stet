@@ -28,6 +28,7 @@ data Options {
   ticks: Count = 2000,               // the length of each run
   without: List<FaultKind>,          // leave out a kind of fault
   timeout: Timeout = 10s,            // the real time that a node has to finish a tick
+  max_output: Count = 16,            // the megabytes that a node may write in a tick
   log: event_log.Detail = :nothing,  // what to log to standard error
 }
 
@@ -42,11 +43,15 @@ Leadercheck is cli.Cli
 SampleOptions is cli.Cli { bug as "--bug BUG" }
 
 Options is cli.Cli {
-  without as "--without FAULT", timeout as "--timeout DURATION", log as "--log DETAIL"
+  without as "--without FAULT",
+  timeout as "--timeout DURATION",
+  max_output as "--max-output MB",
+  log as "--log DETAIL"
 }
 
 fn play(command: Command, setup: Setup, options: Options) -> Run {
-  var state = Run.new(setup), nodes = Processes.new(command, options.timeout)
+  limits = processes.Limits { timeout: options.timeout, output_mb: options.max_output }
+  var state = Run.new(setup), nodes = Processes.new(command, limits)
   while state.now < options.ticks and state.failure is none {
     logged = state.events.size
     state.play_tick(round => nodes.exchange(round))

@@ -13,24 +13,34 @@ import ./run { Reply, Round }
 // The node's program didn't start. That says nothing about its consensus.
 pub data CannotStart { reason: LogLine }
 
-type Process { lines: streams.LineReader, unread: List<u8> = [], exit: exec.ExitStatus? = none }
+// What a node may use in one tick: real time, and megabytes of output. They end a run whose node is
+// stuck in a loop.
+pub data Limits { timeout: Duration, output_mb: Int }
+
+type Process {
+  lines: streams.LineReader,
+  unread: List<u8> = [],
+  bytes_this_tick: Size = 0,
+  wrote_too_much: Bool = false,
+  exit: exec.ExitStatus? = none,
+}
 
 // Dropping this kills the nodes.
 pub type Processes {
   command: Command,
-  timeout: Duration,
+  limits: Limits,
   children: Children<Node>,
   by_node: Map<Node, Process> = Map(),
 }
 
-// `timeout` is the real time that a node has to finish a tick.
-pub fn Processes.new(take command: Command, timeout: Duration) -> Processes {
-  Processes { command, timeout, children: Children<Node>.new(max_queued_bytes: system.no_limit) }
+pub fn Processes.new(take command: Command, limits: Limits) -> Processes {
+  Processes { command, limits, children: Children<Node>.new(max_queued_bytes: system.no_limit) }
 }
 
 pub fn Processes.exchange(edit self, round: Round) -> Map<Node, Reply> {
   for node in round.starts { @start(node) }
   for node, inputs in round.inputs {
+    @by_node[node].bytes_this_tick = 0
     var lines = ""
     for input in inputs { lines.add("{json.encode(input)}\n") }
 
@@ -77,7 +87,7 @@ fn Processes.kill(edit self, node: Node) {
 
 // Waits until each node has finished the tick, or has shown that it won't.
 fn Processes.collect_replies(edit self, take nodes: List<Node>, tick: Tick) -> Map<Node, Reply> {
-  deadline = Clock.monotonic() + @timeout
+  deadline = Clock.monotonic() + @limits.timeout
   var replies = Map.of(nodes, node => (node, Reply {})), waiting = nodes
   loop {
     waiting.retain(node => not @by_node[node].read_reply(edit replies[node], tick))
@@ -87,7 +97,7 @@ fn Processes.collect_replies(edit self, take nodes: List<Node>, tick: Tick) -> M
   }
 
   for node in waiting {
-    replies[node].trouble = "didn't finish the tick within {@timeout}"
+    replies[node].trouble = "didn't finish the tick within {@limits.timeout}"
   }
 
   replies
@@ -97,11 +107,17 @@ fn Processes.receive(edit self) {
   @children.wait()
   while @children.next() is some(event) {
     match event {
-      :output(node, bytes) => @by_node[node].unread.extend(bytes)
+      :output(node, bytes) => @by_node[node].take_bytes(bytes, @limits)
       :exited(node, result) => @by_node[node].exit = result.status
       :error(_, _) | :writable(_) => {}
     }
   }
+}
+
+fn Process.take_bytes(edit self, bytes: [u8], limits: Limits) {
+  @bytes_this_tick += bytes.size
+  if @bytes_this_tick.ceil_div(1_000_000) > limits.output_mb { @wrote_too_much = true }
+  if not @wrote_too_much { @unread.extend(bytes) }
 }
 
 // Adds the lines that have come so far to `reply`, and returns true if it's complete. Whatever
@@ -127,8 +143,13 @@ fn Process.read_reply(edit self, edit reply: Reply, tick: Tick) -> Bool {
     }
   }
 
-  reply.trouble = @exit.map(status => describe_exit(status))
-  @exit is not none
+  reply.trouble = if @wrote_too_much {
+    "wrote more in one tick than --max-output allows"
+  } else {
+    @exit.map(status => describe_exit(status))
+  }
+
+  reply.trouble is not none
 }
 
 fn Process.next_line(edit self) -> Bool {

@@ -57,9 +57,11 @@ fn explain_violation(events: [Event], violation: Violation) -> (Text, List<Text>
   (headline, ["Shortest stretch that shows it ({shown.size} events):"] + shown.map(event_line))
 }
 
+// A node that's stuck in a loop may have written millions of lines. What it was given comes first.
 fn last_tick(state: Run) -> List<Text> {
-  shown = state.events.filter(event => event.tick == state.now)
-  ["Events in that tick ({shown.size}):"] + shown.map(event_line)
+  events = state.events[state.events.partition_point(event => event.tick < state.now)..]
+  shown = events.first_items(100)
+  ["Events in that tick ({shown.size} of {events.size}):"] + shown.map(event_line)
 }
 
 fn fault_schedule(state: Run) -> List<Text> {

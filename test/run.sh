@@ -45,6 +45,11 @@ check 3 --seed 1 --timeout 200ms sleep 60
 grep -q "n0 didn't finish the tick within 200ms" out
 check 3 --seed 1 yes
 grep -q "n0 wrote a line that isn't in the protocol" out
+check 3 --seed 1 yes '{"type":"save","key":"again","value":0}'
+grep -q 'n0 wrote more in one tick than --max-output allows' out
+[ "$(wc -l <out)" -lt 200 ]
+check 3 --seed 1 cat /dev/zero
+grep -q 'n0 wrote more in one tick than --max-output allows' out
 
 # Killing a node kills what it started, and nothing outlives the checker.
 check 0 --seed 1 --nodes 3 --ticks 100 sh -c 'sleep 60 & echo $! >>pids; "$0" sample-node' "$PROGRAM"
