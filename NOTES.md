@@ -3,6 +3,9 @@
 ## Open questions about the spec
 - **Do nodes keep their own time?** The spec doesn't say, but it wants a run that can be replayed, and real clocks never repeat. So the checker supplies the time, as ticks, and each node's random seed.
 - **What is "the shortest stretch of events"?** Here it's the shortest unbroken part of the run's history that holds both of the reports that contradict each other. The checker doesn't search for a smaller run.
+- **Does the printed fault schedule list each message's fault?** It lists every partition, heal, kill and restart, and gives the rates for messages, since those faults run into thousands. `--log faults` lists each one.
+- **May a node skip indexes, as after it installs a snapshot?** The spec compares committed prefixes, so no: a gap breaks the protocol.
+- **Should a node's time and output be limited?** The spec gives no limits, but a node that's stuck in a loop would hang the checker or use up its memory. So there are two, and options raise them.
 
 ## Rules that must always hold
 1. If two nodes report themselves leader of one term, the run fails. If they don't, nobody is accused of it.
@@ -11,3 +14,16 @@
 4. Every dropped message is recorded, and is never delivered later.
 5. The same seed and the same node binaries give the same fault schedule.
 6. The stretch of events that's printed shows the violation, and no shorter one does.
+
+## Other rules
+- A run stops at its first violation. In one tick, nodes' outputs are taken in the order of their numbers, and a violation is reported ahead of a crash.
+- A node is held to what it reported before a restart, so it can diverge from itself.
+- A kill never discards a leader or commit report that came before the tick's `done`.
+- Entries are compared as JSON values, so spacing, the order of members and `1` against `1.0` don't matter. They needn't be ones that a client submitted.
+- A run in which nothing is committed passes, and its line says so.
+- The partition is applied when a message arrives. One that's sent during a partition and arrives after the healing is delivered.
+- A delayed message holds up those behind it on its link, and a reordered one is overtaken by them.
+- Any number of nodes may be down at once, and a partition has two or three sides.
+- Partitions, kills and client requests depend only on the options. A shorter run is the start of a longer one with the same seed.
+- The replay options leave out `--timeout` and `--max-output`, which don't affect the schedule.
+- When a node crashes, hangs or breaks the protocol, the first 100 events of that tick are printed in place of a stretch.
