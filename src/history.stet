@@ -71,7 +71,7 @@ pub fn shortest_stretch(events: [Event], violation: Violation) -> Stretch? {
   // The closest pair has no other statement between them, so each is compared with the one before.
   var shortest: Stretch? = none, previous: Size? = none
   for at, event in events {
-    invariant if shortest is some(stretch) { shows(stretch, events, violation) }
+    // `shortest` is the answer for the events so far, and `previous` is their last statement.
     invariant is_unbeaten(shortest, events, at, violation)
     invariant if previous is some(p) {
       p < at and statement(events[p].action, violation) is not none

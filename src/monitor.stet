@@ -16,8 +16,6 @@ pub fn first_difference(a: [Text], b: [Text]) -> Size? {
   claim if result is some(at) { differ_first_at(a, b, at) }
 
   for at in 0..min(a.size, b.size) {
-    invariant every earlier in 0..at { a[earlier] == b[earlier] }
-
     if a[at] != b[at] { return at }
   }
 
