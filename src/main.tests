@@ -42,6 +42,60 @@ test "two leaders exit with 1" {
   })
 }
 
+// The steps of a node that answers a tick, and writes these lines along with its `done`.
+fn answer_late(tick: Int, lines: Str) -> List<ScriptStep> {
+  [:read_until("\"tick\":{tick}}\n"), :stdout("\{\"type\":\"done\",\"tick\":{tick}}\n{lines}")]
+}
+
+// Runs three ticks in which n0 leads term 4, and n2 is killed in tick 1 after it writes `late`.
+fn check_killed_node(late: Str) -> CommandResult {
+  Exec.register_once("node", node(answer(0, leader) + answer(1) + answer(2)))
+  Exec.register_once("node", node(answer(0) + answer(1) + answer(2)))
+  Exec.register_once("node", node(answer(0) + answer_late(1, late)))
+  run_command("run --seed 3 --nodes 3 --ticks 3 --log faults node")
+}
+
+test "a report that follows a killed node's done is judged" {
+  late = each(leader, leader.trim())
+  with_tool(() => {
+    result = check_killed_node(late)
+    expect result.exit_code == 1
+    expect result.stdout.starts_with(
+      "seed 3: FAILED at tick 1: n0 and n2 were both leader of term 4\n"
+    )
+  })
+}
+
+test "a killed node keeps the save before a late report, and the send after it is a drop" {
+  with_tool(() => {
+    result = check_killed_node("""
+      \{"type":"save","key":"term","value":5}
+      \{"type":"leader","term":5}
+      \{"type":"send","to":0,"body":1}
+
+      """)
+    expect result.exit_code == 0
+      and result.stderr.lines()[1..] == [
+        "info: leader seed=3 tick=1 node=n2 term=5",
+        `info: dropped seed=3 tick=1 message=0 from=n2 to=n0 reason="sender_killed" body=json:1`,
+        "info: killed seed=3 tick=1 node=n2",
+      ]
+  })
+}
+
+test "a killed node answers for its whole lines, and not for one that the kill cut short" {
+  (late, exit_code, outcome) = each(
+    (`{"type":"lea`, 0, "seed 3: ok"),
+    ("hello\n", 3, "n2 wrote a line that isn't in the protocol"),
+    ("\{\"type\":\"done\",\"tick\":1}\n", 3, "n2 wrote an extra done, for tick 1"),
+  )
+
+  with_tool(() => {
+    result = check_killed_node(late)
+    expect Int(result.exit_code) == exit_code and result.stdout.contains(outcome)
+  })
+}
+
 test "a line may arrive in pieces" {
   with_tool(() => {
     pieces = node([:stdout(`{"type":"do`), :sleep(1s), :stdout("ne\",\"tick\":0}\r\n")] + answer(1))

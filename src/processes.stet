@@ -48,8 +48,8 @@ pub fn Processes.exchange(edit self, round: Round) -> Map<Node, Reply> {
     _ = @children.send(node, lines)
   }
 
-  replies = @collect_replies(round.inputs.keys(), round.tick)
-  if round.kill is some(node) { @kill(node) }
+  var replies = @collect_replies(round.inputs.keys(), round.tick)
+  if round.kill is some(node) { @kill(node, edit replies[node]) }
   replies
 }
 
@@ -79,9 +79,11 @@ fn Processes.start(edit self, node: Node) {
   @by_node[node] = Process { lines: streams.LineReader.new(system.no_limit) }
 }
 
-fn Processes.kill(edit self, node: Node) {
+// Ends a node's process, and adds what it had written after its `done` to its reply.
+fn Processes.kill(edit self, node: Node, edit reply: Reply) {
   @children.stop(node)
   while @by_node[node].exit is none and not tasks.is_canceled() { @receive() }
+  if reply.trouble is none { @by_node[node].read_late(edit reply) }
   _ = @by_node.swap_remove(node)
 }
 
@@ -126,8 +128,7 @@ fn Process.take_bytes(edit self, bytes: [u8], limits: Limits) {
 fn Process.read_reply(edit self, edit reply: Reply, tick: Tick) -> Bool {
   while @next_line() {
     output = json.decode<Output>(@lines.line()) catch e {
-      line = @lines.line().utf8_lossy()
-      reply.trouble = "wrote a line that isn't in the protocol ({e}): {line.first_bytes(200)}"
+      reply.trouble = describe_bad_line(@lines.line(), e)
       return true
     }
 
@@ -143,17 +144,43 @@ fn Process.read_reply(edit self, edit reply: Reply, tick: Tick) -> Bool {
     }
   }
 
-  reply.trouble = if @wrote_too_much {
-    "wrote more in one tick than --max-output allows"
-  } else {
-    @exit.map(status => describe_exit(status))
-  }
-
+  reply.trouble = if @wrote_too_much { too_much_output } else { @exit.map(describe_exit) }
   reply.trouble is not none
 }
 
-fn Process.next_line(edit self) -> Bool {
-  @lines.next_from_buffer(edit @unread, false) catch _ { panic("lines have no limit") }
+// Adds the lines that a process left unread when it ended. No next tick will take them.
+fn Process.read_late(edit self, edit reply: Reply) {
+  while @next_line() {
+    output = json.decode<Output>(@lines.line()) catch e {
+      reply.trouble = describe_bad_line(@lines.line(), e)
+      return
+    }
+
+    if output is :done(time) {
+      reply.trouble = "wrote an extra done, for tick {time.tick}"
+      return
+    }
+
+    reply.late.push(output)
+  }
+
+  if @wrote_too_much {
+    reply.trouble = too_much_output
+  } else if @next_line(has_ended: true) {
+    // A kill can cut the last line short, which isn't the node's fault. It counts if it's whole.
+    output = json.decode<Output>(@lines.line()) catch _ { return }
+    if output is not :done(_) { reply.late.push(output) }
+  }
+}
+
+fn Process.next_line(edit self, has_ended: Bool = false) -> Bool {
+  @lines.next_from_buffer(edit @unread, has_ended) catch _ { panic("lines have no limit") }
+}
+
+const too_much_output = "wrote more in one tick than --max-output allows"
+
+fn describe_bad_line(line: [u8], cause: json.Error) -> Text {
+  "wrote a line that isn't in the protocol ({cause}): {line.utf8_lossy().first_bytes(200)}"
 }
 
 fn describe_exit(status: exec.ExitStatus) -> Text {

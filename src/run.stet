@@ -10,9 +10,12 @@ import ./schedule { Kill, Schedule, Setup }
 // What to do with the nodes in one tick, in the order of the last three fields.
 pub data Round { tick: Tick, starts: List<Node>, inputs: Map<Node, List<Input>>, kill: Node? }
 
-// What a node wrote in one tick, up to its `done`. `trouble` says what it did in place of
-// finishing, as in "exited with code 1".
-pub data Reply { outputs: List<Output> = [], trouble: Text? = none }
+// What a node wrote in one tick.
+pub data Reply {
+  outputs: List<Output> = [],  // up to its `done`
+  late: List<Output> = [],     // after its `done`, if its process has ended and has no next tick
+  trouble: Text? = none,       // what it did wrong, as in "exited with code 1"
+}
 
 pub type Failure = violation(Violation) | broken_node(Node, trouble: Text)
 
@@ -129,13 +132,14 @@ fn Run.take_replies(edit self, replies: Map<Node, Reply>, kill: Kill?) -> Failur
 }
 
 fn Run.take_reply(edit self, node: Node, reply: Reply, kill_point: u32?) -> Failure? {
+  outputs = reply.outputs + reply.late
   lived = if kill_point is some(point) {
-    count_before_kill(reply.outputs, point)
+    count_before_kill(outputs, reply.outputs.size, point)
   } else {
-    reply.outputs.size
+    outputs.size
   }
 
-  for at, output in reply.outputs {
+  for at, output in outputs {
     if @take_output(node, output, was_killed: at >= lived) is some(failure) { return failure }
   }
 
@@ -150,13 +154,16 @@ fn Run.take_reply(edit self, node: Node, reply: Reply, kill_point: u32?) -> Fail
 
 // How many of its outputs a node got out before it was killed. Losing the rest catches a node that
 // answers before it saves. A kill never comes before a report, so that every report is judged.
-fn count_before_kill(outputs: [Output], point: u32) -> Size {
+// Only the first `on_time` outputs are drawn from, since how many follow depends on real time.
+fn count_before_kill(outputs: [Output], on_time: Size, point: u32) -> Size {
+  require on_time <= outputs.size
   claim result <= outputs.size
   claim every output in outputs[result..] { output is not :leader(_) | :commit(_) }
 
   last_report = outputs.find_last_where(output => output is :leader(_) | :commit(_))
   earliest = if last_report is some(at) { at + 1 } else { 0 }
-  earliest + Int(point) % (outputs.size - earliest + 1)
+  if earliest > on_time { return earliest }
+  earliest + Int(point) % (on_time - earliest + 1)
 }
 
 fn Run.take_output(edit self, node: Node, output: Output, was_killed: Bool = false) -> Failure? {

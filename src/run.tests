@@ -57,7 +57,13 @@ test "a crash doesn't hide a violation in the same tick" {
 
 test "a kill can come anywhere after the last report" {
   outputs = [sent(0, "a"), led(1), sent(0, "b"), sent(0, "c")]
-  expect List.filled_by(4, point => count_before_kill(outputs, u32(point))) == [2, 3, 4, 2]
+  expect List.filled_by(4, point => count_before_kill(outputs, 4, u32(point))) == [2, 3, 4, 2]
+}
+
+test "what follows a done moves a kill only if it has a report" (point: u32) {
+  outputs = [sent(0, "a"), sent(0, "b"), sent(0, "c"), led(1), sent(0, "d")]
+  expect count_before_kill(outputs[..3], 2, point) == count_before_kill(outputs[..2], 2, point)
+  expect count_before_kill(outputs, 2, point) == 4
 }
 
 // Each node writes to every node in every tick, and then saves the tick. A body names its sender,

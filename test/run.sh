@@ -36,6 +36,21 @@ cmp failure out
 check 1 --seed 3 --nodes 3 "$PROGRAM" sample-node --bug save-late
 grep -q 'committed logs first differ at index 25' out
 
+# A report that follows a done is judged, even if its node is killed in that tick. With seed 3, n2 is
+# killed in tick 1.
+cat >late.py <<'END'
+import json, os, sys
+for line in sys.stdin:
+    got = json.loads(line)
+    if got["type"] == "tick":
+        lines = [{"type": "done", "tick": got["tick"]}]
+        if got["tick"] == int(sys.argv[1]):
+            lines.append({"type": "leader", "term": 1})
+        os.write(1, "".join(json.dumps(each) + "\n" for each in lines).encode())
+END
+check 1 --seed 3 --nodes 3 --ticks 3 python3 late.py 1
+grep -q '^seed 3: FAILED at tick 2: n2 and n0 were both leader of term 1$' out
+
 # Nodes that don't work.
 check 2 ./missing
 check 3 --seed 1 sh -c 'echo broken >&2; exit 7'
