@@ -6,6 +6,7 @@
 - **Does the printed fault schedule list each message's fault?** It lists every partition, heal, kill and restart, and gives the rates for messages, since those faults run into thousands. `--log faults` lists each one.
 - **May a node skip indexes, as after it installs a snapshot?** The spec compares committed prefixes, so no: a gap breaks the protocol.
 - **Should a node's time and output be limited?** The spec gives no limits, but a node that's stuck in a loop would hang the checker or use up its memory. So there are two, and options raise them.
+- **When has a node made its last report?** The spec doesn't say. At the end of a run its input is closed, and it has one second to exit. A kill gives no such warning. Either way, all that it wrote before its process ended is judged.
 
 ## Rules that must always hold
 1. If two nodes report themselves leader of one term, the run fails. If they don't, nobody is accused of it.
@@ -18,7 +19,8 @@
 ## Other rules
 - A run stops at its first violation. In one tick, nodes' outputs are taken in the order of their numbers, and a violation is reported ahead of a crash.
 - A node is held to what it reported before a restart, so it can diverge from itself.
-- A kill never discards a leader or commit report that came before the tick's `done`.
+- A kill never discards a leader or commit report that the node had written, even after its `done`, or what it wrote before that report.
+- What a node writes after its last `done` has to follow the protocol too, apart from a last line that has no line ending, which is ignored unless it's whole. Its exit code then doesn't matter.
 - Entries are compared as JSON values, so spacing, the order of members and `1` against `1.0` don't matter. They needn't be ones that a client submitted.
 - A run in which nothing is committed passes, and its line says so.
 - The partition is applied when a message arrives. One that's sent during a partition and arrives after the healing is delivered.

@@ -62,7 +62,9 @@ A node is any program that reads and writes one JSON object on each line. Its st
 | `{"type":"commit","index":1,"entries":["e1","e2"]}` | It has committed these values, the first at `index`. It may repeat entries, as after a restart, but can't skip one. |
 | `{"type":"done","tick":7}` | It has finished the tick. Flush the output, and wait for more input. |
 
-Ticks are the only time there is. A message takes one tick unless it's held back, so an election timeout of 10 to 20 ticks works well. A run replays exactly if the nodes count ticks in place of reading a clock, and take their random numbers from `seed`.
+Ticks are the only time there is. A message takes one tick unless it's held back, so an election timeout of 10 to 20 ticks works well. A run replays exactly if the nodes count ticks in place of reading a clock, take their random numbers from `seed`, and write nothing between a `done` and their next input, where it could race with a kill.
+
+A line that follows a `done` counts as part of the next tick. If there's none, because the node is killed or the run is over, it counts as part of that one. At the end of a run each node's input is closed, and it has a second to exit before it's killed.
 
 A kill can come between two lines of a tick's output, and the sends and saves after it are lost. So a node has to write a `save` before any `send` or report that depends on it.
 

@@ -58,6 +58,12 @@ fn play(command: Command, setup: Setup, options: Options) -> Run {
     event_log.log(state.events[logged..], setup.seed, options.log)
   }
 
+  if state.failure is none {
+    logged = state.events.size
+    state.finish(nodes.finish())
+    event_log.log(state.events[logged..], setup.seed, options.log)
+  }
+
   nodes.stop_all()
   state
 }

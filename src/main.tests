@@ -11,6 +11,10 @@ fn answer(tick: Int, lines: Str = "") -> List<ScriptStep> {
 
 const leader = "\{\"type\":\"leader\",\"term\":4}\n"
 
+fn commit_line(entry: Str) -> Text {
+  "\{\"type\":\"commit\",\"index\":1,\"entries\":[\"{entry}\"]}\n"
+}
+
 // Runs two ticks with no faults, with one node for each script.
 fn check_nodes(scripts: [Script]) -> CommandResult {
   for script in scripts { Exec.register_once("node", script) }
@@ -45,6 +49,53 @@ test "two leaders exit with 1" {
 // The steps of a node that answers a tick, and writes these lines along with its `done`.
 fn answer_late(tick: Int, lines: Str) -> List<ScriptStep> {
   [:read_until("\"tick\":{tick}}\n"), :stdout("\{\"type\":\"done\",\"tick\":{tick}}\n{lines}")]
+}
+
+test "a report that follows a done is judged, at whichever tick and however it's timed" {
+  steps = each(
+    answer_late(0, leader) + answer(1),
+    answer(0) + answer_late(1, leader),
+    answer(0) + answer(1) + [:sleep(500ms), :stdout(leader)],
+    answer(0) + answer(1) + [:read_to_end, :stdout(leader.trim())],
+    answer(0) + answer_late(1, leader) + [:sleep(1h)],
+  )
+
+  with_tool(() => {
+    result = check_nodes([node(steps), node(steps)])
+    expect result.exit_code == 1 and result.stdout.contains("--seed 1 --nodes 2 --ticks 2 ")
+    expect result.stdout.starts_with(
+      "seed 1: FAILED at tick 1: n0 and n1 were both leader of term 4\n"
+    )
+  })
+}
+
+test "a commit that follows the last done is compared" {
+  (entry, exit_code, outcome) = each(
+    ("a", 0, "seed 1: ok (0 elections won, 1 entry committed,"),
+    ("b", 1, "seed 1: FAILED at tick 1: committed logs first differ at index 1:"),
+  )
+
+  with_tool(() => {
+    result = check_nodes([
+      node(answer(0, commit_line("a")) + answer(1)),
+      node(answer(0) + answer_late(1, commit_line(entry))),
+    ])
+    expect Int(result.exit_code) == exit_code and result.stdout.starts_with(outcome)
+  })
+}
+
+test "a node may ignore the end of its input, or fail at it" {
+  ticks = answer(0) + answer(1)
+  (script, limit) = each(
+    (node(ticks + [:sleep(1h)]), 2s),
+    (Script { steps: ticks + [:read_to_end], code: 1 }, 500ms),
+  )
+
+  with_tool(() => {
+    started = Clock.monotonic()
+    expect check_nodes([script, script, script]).exit_code == 0
+    expect Clock.monotonic() - started < limit
+  })
 }
 
 // Runs three ticks in which n0 leads term 4, and n2 is killed in tick 1 after it writes `late`.
@@ -108,6 +159,7 @@ test "a node that crashes, hangs or talks nonsense exits with 3" {
     (Script { steps: answer(0), code: 9 }, "exited with code 9"),
     (node(answer(0)), "didn't finish the tick within 10s"),
     (node(answer(0, "hello\n")), "wrote a line that isn't in the protocol"),
+    (node(answer(0) + answer_late(1, "hello\n")), "wrote a line that isn't in the protocol"),
     (node([:stdout("\{\"type\":\"done\",\"tick\":5}\n")]), "answered tick 0 with done for tick 5"),
   )
 

@@ -17,6 +17,10 @@ pub data CannotStart { reason: LogLine }
 // stuck in a loop.
 pub data Limits { timeout: Duration, output_mb: Int }
 
+// How long the nodes have to exit when a run is over. It's shorter than a tick's usual timeout,
+// since a node that ignores the end of its input adds this much to every run.
+const exit_grace = 1s
+
 type Process {
   lines: streams.LineReader,
   unread: List<u8> = [],
@@ -50,6 +54,24 @@ pub fn Processes.exchange(edit self, round: Round) -> Map<Node, Reply> {
 
   var replies = @collect_replies(round.inputs.keys(), round.tick)
   if round.kill is some(node) { @kill(node, edit replies[node]) }
+  replies
+}
+
+// Ends the nodes, and returns what each wrote after its last `done`. They first see their input
+// end, so that a line which is about to be written doesn't race with the kill.
+pub fn Processes.finish(edit self) -> Map<Node, Reply> {
+  nodes = @by_node.keys()
+  for node in nodes { @children.close(node) }
+
+  deadline = Clock.monotonic() + exit_grace
+  while not @children.is_empty() and not tasks.is_canceled() {
+    time_left = deadline - Clock.monotonic()
+    if time_left <= 0s { break }
+    tasks.limit_waits(time_left, () => @receive())
+  }
+
+  var replies = Map.of(nodes, node => (node, Reply {}))
+  for node in nodes { @kill(node, edit replies[node]) }
   replies
 }
 

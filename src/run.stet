@@ -75,6 +75,16 @@ pub fn Run.play_tick<E>(edit self, exchange: fn(Round) -> Map<Node, Reply> fails
   if @failure is none { @now += 1 }
 }
 
+// Takes what the nodes wrote after their last `done`. It counts as the end of the last tick, so
+// that a run of the same length replays a failure.
+pub fn Run.finish(edit self, replies: Map<Node, Reply>) uses nothing {
+  require @failure is none, @now > 0
+
+  @now -= 1
+  @failure = @take_replies(replies, none)
+  if @failure is none { @now += 1 }
+}
+
 fn Run.record(edit self, take action: Action) { @events.push(Event { tick: @now, action }) }
 
 fn Run.change_network(edit self, change: schedule.NetworkChange) {

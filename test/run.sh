@@ -51,6 +51,19 @@ END
 check 1 --seed 3 --nodes 3 --ticks 3 python3 late.py 1
 grep -q '^seed 3: FAILED at tick 2: n2 and n0 were both leader of term 1$' out
 
+# So is one that follows the last done, and the options that are printed replay it.
+check 1 --seed 1 --nodes 2 --ticks 3 --without kill python3 late.py 2
+grep -q '^seed 1: FAILED at tick 2: n0 and n1 were both leader of term 1$' out
+mv out failure
+check 1 $(sed -n 's/^To replay it, .*: //p' failure) python3 late.py 2
+cmp failure out
+
+# It may be written later still, by a node that never exits. One that writes without end is stopped.
+one_tick='grep -q tick; echo "{\"type\":\"done\",\"tick\":0}"'
+check 1 --seed 1 --nodes 2 --ticks 1 sh -c "$one_tick"'; cat; echo "$0"; sleep 60' '{"type":"leader","term":1}'
+check 3 --seed 1 --nodes 2 --ticks 1 --max-output 1 sh -c "$one_tick; cat /dev/zero"
+grep -q 'n0 wrote more in one tick than --max-output allows' out
+
 # Nodes that don't work.
 check 2 ./missing
 check 3 --seed 1 sh -c 'echo broken >&2; exit 7'
