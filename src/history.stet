@@ -1,5 +1,6 @@
-// The events of a run, and the search for the shortest stretch of them that shows a violation.
-import ./monitor { Index, Node, Violation }
+// The events of a run, the verdict on them, and the search for the shortest stretch of them that
+// shows a violation.
+import ./monitor { Index, Leaders, Logs, Node, Violation }
 import ./relay { DropReason, Fate, Message, Partition, Tick }
 
 pub data Event { tick: Tick, action: Action }
@@ -17,6 +18,82 @@ pub type Action =
   | save_lost(Node, key: Text)
   | led(Node, term: Int)
   | committed(Node, Index, entries: List<Text>)
+
+// A report is judged as it's recorded, so none can be in the history without being checked.
+pub type History {
+  pub readonly events: List<Event> = [],
+  pub readonly violation: Violation? = none,
+  pub readonly leaders: Leaders,
+  pub readonly logs: Logs,
+}
+  // Until there's a violation, the monitor knows all that was reported, and nothing else.
+  claim if @violation is none {
+    every event in @events { is_known(event.action, @leaders, @logs) }
+  }
+  claim every term, node in @leaders.by_term {
+    any event in @events {
+      event.action is :led(leader, led) and leader == node and led == term
+    }
+  }
+  claim every log in @logs.by_node {
+    every at, entry in log { was_committed(@events, at + 1, entry) }
+  }
+  // Nobody is accused without two reports that show it.
+  claim if @violation is some(violation) { has_conflict(@events, violation) }
+  // A divergence is named at the first index where there is one.
+  claim if @violation is some(:diverged(index)) {
+    every earlier in 1..index { not has_conflict(@events, :diverged(earlier)) }
+  }
+
+pub fn History.new(node_count: Size) -> History {
+  claim result.events.is_empty() and result.violation is none
+
+  History { leaders: Leaders.new(), logs: Logs.new(node_count) }
+}
+
+// A commit mustn't leave a gap in its node's log.
+pub fn History.record(edit self, tick: Tick, take action: Action) {
+  require @violation is none
+  claim @events == old @events + [Event { tick, action: old action }]
+  claim if old action is not :led(_, _) | :committed(_, _, _) { @violation is none }
+
+  @violation = match action {
+    :led(node, term) => @leaders.report(node, term)
+    :committed(node, index, entries) => @logs.report(node, index, entries)
+    else => none
+  }
+
+  @events.push(Event { tick, action })
+}
+
+spec fn is_known(action: Action, leaders: Leaders, logs: Logs) -> Bool {
+  match action {
+    :led(node, term) => leaders.by_term.get(term) == node
+    :committed(node, start, entries) => node < logs.by_node.size
+      and start - 1 + entries.size <= logs.by_node[node].size
+      and every at, entry in entries { logs.by_node[node][start - 1 + at] == entry }
+    else => true
+  }
+}
+
+spec fn commits(action: Action, index: Int, entry: Text) -> Bool {
+  action is :committed(_, start, entries)
+    and start <= index < start + entries.size
+    and entries[index - start] == entry
+}
+
+spec fn was_committed(events: [Event], index: Int, entry: Text) -> Bool {
+  any event in events { commits(event.action, index, entry) }
+}
+
+// True if two of these events contradict each other about this term or index.
+pub spec fn has_conflict(events: [Event], violation: Violation) -> Bool {
+  any last in 0..events.size {
+    any first in 0..last {
+      contradict(events[first].action, events[last].action, violation)
+    }
+  }
+}
 
 // The events from position `first` to position `last`, including both.
 pub data Stretch { first: Size, last: Size }
@@ -92,4 +169,16 @@ pub fn shortest_stretch(events: [Event], violation: Violation) -> Stretch? {
   }
 
   shortest
+}
+
+// The evidence for the violation.
+pub fn History.stretch(self) -> Stretch {
+  proved require @violation is not none
+  claim never panics
+  claim @violation is some(violation)
+    and shows(result, @events, violation)
+    and is_unbeaten(result, @events, @events.size, violation)
+
+  violation = @violation else panic("there's a violation")
+  shortest_stretch(@events, violation) else panic("two reports show it")
 }

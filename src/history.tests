@@ -21,3 +21,17 @@ test "a commit that doesn't reach the index doesn't start the stretch" {
 
   expect stretch_of(actions, :diverged(2)) == Stretch { first: 1, last: 4 }
 }
+
+test "a history judges each report, and shows the first that conflicts" {
+  (rival, violation, first) = each(
+    (Action.led(1, 7), Violation.two_leaders(7), 0),
+    (Action.committed(1, 1, ["a", "x", "y"]), Violation.diverged(2), 1),
+  )
+
+  var past = History.new(2)
+  actions: [Action] = [:led(0, 7), :committed(0, 1, ["a", "b", "c"]), :killed(0), :led(1, 8)]
+  for action in actions { past.record(0, action) }
+  expect past.violation is none
+  past.record(1, rival)
+  expect past.violation == violation and past.stretch() == Stretch { first, last: 4 }
+}

@@ -52,16 +52,16 @@ Options is cli.Cli {
 fn play(command: Command, setup: Setup, options: Options) -> Run {
   limits = processes.Limits { timeout: options.timeout, output_mb: options.max_output }
   var state = Run.new(setup), nodes = Processes.new(command, limits)
-  while state.now < options.ticks and state.failure is none {
-    logged = state.events.size
+  while state.now < options.ticks and state.failure() is none {
+    logged = state.history.events.size
     state.play_tick(round => nodes.exchange(round))
-    event_log.log(state.events[logged..], setup.seed, options.log)
+    event_log.log(state.history.events[logged..], setup.seed, options.log)
   }
 
-  if state.failure is none {
-    logged = state.events.size
+  if state.failure() is none {
+    logged = state.history.events.size
     state.finish(nodes.finish())
-    event_log.log(state.events[logged..], setup.seed, options.log)
+    event_log.log(state.history.events[logged..], setup.seed, options.log)
   }
 
   nodes.stop_all()
@@ -77,7 +77,7 @@ fn check(command: Command, options: Options) -> u8 {
       options,
     )
     io.write_stdout(report.outcome(state))
-    if state.failure is some(failure) {
+    if state.failure() is some(failure) {
       return if failure is :violation(_) { 1 } else { 3 }
     }
 

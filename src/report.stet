@@ -1,6 +1,6 @@
 // Puts the outcome of a run into words.
 import printf
-import ./history { Action, Event }
+import ./history { Action, Event, History }
 import ./monitor { Node, Violation }
 import ./relay { Fate, Message, Partition }
 import ./run { Run }
@@ -9,9 +9,9 @@ import ./schedule { FaultKind, Schedule }
 // One line for a run that passed. For one that failed, all that's needed to understand and replay
 // it.
 pub fn outcome(state: Run) -> Text {
-  failure = state.failure else return "{summary(state)}\n"
+  failure = state.failure() else return "{summary(state)}\n"
   (headline, evidence) = match failure {
-    :violation(violation) => explain_violation(state.events, violation)
+    :violation(violation) => explain_violation(state.history, violation)
     :broken_node(node, trouble) => ("n{node} {trouble}", last_tick(state))
   }
 
@@ -26,14 +26,15 @@ pub fn outcome(state: Run) -> Text {
 }
 
 fn summary(state: Run) -> Text {
-  committed = state.logs.by_node.map(log => log.size).max() else panic("there's at least one node")
+  committed =
+    state.history.logs.by_node.map(log => log.size).max() else panic("there's at least one node")
   counts = [
-    state.leaders.by_term.size.with_noun("election won", "elections won"),
+    state.history.leaders.by_term.size.with_noun("election won", "elections won"),
     committed.with_noun("entry committed", "entries committed"),
-    state.events
+    state.history.events
       .count(event => event.action is :partitioned(_))
       .with_noun("partition", "partitions"),
-    state.events.count(event => event.action is :killed(_)).with_noun("kill", "kills"),
+    state.history.events.count(event => event.action is :killed(_)).with_noun("kill", "kills"),
     "{state.relay.dropped.size} of {state.relay.sent_count} messages dropped",
   ]
 
@@ -42,8 +43,12 @@ fn summary(state: Run) -> Text {
   "seed {state.schedule.setup.seed}: {verdict} ({counts.join(", ")})"
 }
 
-fn explain_violation(events: [Event], violation: Violation) -> (Text, List<Text>) {
-  stretch = history.shortest_stretch(events, violation) else panic("every report is recorded")
+fn explain_violation(past: History, violation: Violation) -> (Text, List<Text>) {
+  proved require past.violation == violation
+  claim never panics
+
+  events = past.events
+  stretch = past.stretch()
   shown = events[stretch.first..stretch.last + 1]
   headline = match (violation, events[stretch.first].action, events[stretch.last].action) {
     (:two_leaders(term), :led(a, _), :led(b, _)) => "n{a} and n{b} were both leader of term {term}"
@@ -59,13 +64,14 @@ fn explain_violation(events: [Event], violation: Violation) -> (Text, List<Text>
 
 // A node that's stuck in a loop may have written millions of lines. What it was given comes first.
 fn last_tick(state: Run) -> List<Text> {
-  events = state.events[state.events.partition_point(event => event.tick < state.now)..]
+  events =
+    state.history.events[state.history.events.partition_point(event => event.tick < state.now)..]
   shown = events.first_items(100)
   ["Events in that tick ({shown.size} of {events.size}):"] + shown.map(event_line)
 }
 
 fn fault_schedule(state: Run) -> List<Text> {
-  faults = state.events.filter(
+  faults = state.history.events.filter(
     event => event.action is :partitioned(_) | :healed | :killed(_) | :restarted(_)
   )
   ["Fault schedule:", "  {message_faults(state.schedule)}"] + faults.map(event_line)

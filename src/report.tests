@@ -6,7 +6,7 @@ import ./schedule { Setup }
 // Plays a run in which the nodes write only these outputs, each given as (tick, node, output).
 fn outcome_of(setup: Setup, ticks: Int, script: [(Int, Node, Output)]) -> Text {
   var state = Run.new(setup)
-  while state.now < ticks and state.failure is none {
+  while state.now < ticks and state.failure() is none {
     state.play_tick(round => Map.of(round.inputs.keys(), node => {
       lines = script.filter(line => line.0 == round.tick and line.1 == node)
       (node, Reply { outputs: lines.map(line => line.2) })

@@ -1,9 +1,9 @@
 // One run of a cluster, a tick at a time. It uses no ports, so what it does depends only on the
 // setup and on the nodes' replies, and not on how fast they come or which comes first.
 import json { RawJson }
-import ./history { Action, Event }
-import ./monitor { Leaders, Logs, Node, Violation }
-import ./protocol { Commit, Incoming, Init, Input, Outgoing, Output, Submit, Time }
+import ./history { Action, History }
+import ./monitor { Node, Violation }
+import ./protocol { Incoming, Init, Input, Outgoing, Output, Submit, Time }
 import ./relay { Fate, Partition, Relay, Tick }
 import ./schedule { Kill, Schedule, Setup }
 
@@ -22,13 +22,12 @@ pub type Failure = violation(Violation) | broken_node(Node, trouble: Text)
 pub type Run {
   pub readonly schedule: Schedule,
   pub readonly relay: Relay,
-  pub readonly leaders: Leaders,
-  pub readonly logs: Logs,
-  pub readonly events: List<Event> = [],
+  pub readonly history: History,
   // The next tick to play, or the one that failed.
   pub readonly now: Tick = 0,
-  pub readonly failure: Failure? = none,
   pub readonly submitted_count: Size = 0,
+  // The first node that crashed, hung or broke the protocol, and what it did.
+  broken: (Node, Text)? = none,
   partition: Partition,
   down: Set<Node> = Set(),
   // What each node has saved, which it gets back when it restarts.
@@ -39,8 +38,7 @@ pub fn Run.new(setup: Setup) -> Run uses nothing {
   Run {
     schedule: Schedule.new(setup),
     relay: Relay.new(),
-    leaders: Leaders.new(),
-    logs: Logs.new(setup.node_count),
+    history: History.new(setup.node_count),
     partition: Partition.healed(setup.node_count),
     disks: List.filled(setup.node_count, Map<Text, RawJson>()),
   }
@@ -48,9 +46,25 @@ pub fn Run.new(setup: Setup) -> Run uses nothing {
 
 pub fn Run.node_count(self) -> Size { @schedule.setup.node_count }
 
+// A broken node doesn't hide a violation in the same tick.
+pub fn Run.failure(self) -> Failure? {
+  // A run that hasn't failed has no two reports that conflict, about any term or index.
+  claim if result is not some(:violation(_)) {
+    every violation: Violation { not history.has_conflict(@history.events, violation) }
+  }
+
+  claim if result is some(:violation(violation)) {
+    history.has_conflict(@history.events, violation)
+  }
+
+  if @history.violation is some(violation) { return :violation(violation) }
+  (node, trouble) = try @broken
+  :broken_node(node, trouble)
+}
+
 // Plays one tick. `exchange` carries out the round, and returns the reply of each node in it.
 pub fn Run.play_tick<E>(edit self, exchange: fn(Round) -> Map<Node, Reply> fails E) uses nothing {
-  require @failure is none
+  require @failure() is none
 
   plan = @schedule.plan(@now)
   if plan.network is some(change) { @change_network(change) }
@@ -71,21 +85,25 @@ pub fn Run.play_tick<E>(edit self, exchange: fn(Round) -> Map<Node, Reply> fails
     if not @down.has(node) { round.inputs[node] = received + [:tick(Time { tick: @now })] }
   }
 
-  @failure = @take_replies(exchange(round), plan.kill)
-  if @failure is none { @now += 1 }
+  @take_replies(exchange(round), plan.kill)
+  if @failure() is none { @now += 1 }
 }
 
 // Takes what the nodes wrote after their last `done`. It counts as the end of the last tick, so
 // that a run of the same length replays a failure.
 pub fn Run.finish(edit self, replies: Map<Node, Reply>) uses nothing {
-  require @failure is none, @now > 0
+  require @failure() is none, @now > 0
 
   @now -= 1
-  @failure = @take_replies(replies, none)
-  if @failure is none { @now += 1 }
+  @take_replies(replies, none)
+  if @failure() is none { @now += 1 }
 }
 
-fn Run.record(edit self, take action: Action) { @events.push(Event { tick: @now, action }) }
+fn Run.record(edit self, take action: Action) { @history.record(@now, action) }
+
+fn Run.blame(edit self, node: Node, take trouble: Text) {
+  if @broken is none { @broken = (node, trouble) }
+}
 
 fn Run.change_network(edit self, change: schedule.NetworkChange) {
   match change {
@@ -126,22 +144,16 @@ fn Run.submit(edit self, node: Node) -> Input {
   :submit(Submit { entry })
 }
 
-// A violation ends the run at once. A broken node doesn't hide one that another node reports in the
-// same tick.
-fn Run.take_replies(edit self, replies: Map<Node, Reply>, kill: Kill?) -> Failure? {
-  var broken: Failure? = none
+// A violation ends the run at once, but the other nodes are still heard after one has broken.
+fn Run.take_replies(edit self, replies: Map<Node, Reply>, kill: Kill?) {
   for node in replies.keys().sorted() {
-    reply = replies[node]
     kill_point = if kill is some(k) and k.node == node { k.point } else { none }
-    failure = @take_reply(node, reply, kill_point)
-    if failure is some(:violation(_)) { return failure }
-    broken = broken else failure
+    @take_reply(node, replies[node], kill_point)
+    if @history.violation is not none { return }
   }
-
-  broken
 }
 
-fn Run.take_reply(edit self, node: Node, reply: Reply, kill_point: u32?) -> Failure? {
+fn Run.take_reply(edit self, node: Node, reply: Reply, kill_point: u32?) {
   outputs = reply.outputs + reply.late
   lived = if kill_point is some(point) {
     count_before_kill(outputs, reply.outputs.size, point)
@@ -150,16 +162,16 @@ fn Run.take_reply(edit self, node: Node, reply: Reply, kill_point: u32?) -> Fail
   }
 
   for at, output in outputs {
-    if @take_output(node, output, was_killed: at >= lived) is some(failure) { return failure }
+    if @protocol_breach(node, output) is some(trouble) { return @blame(node, trouble) }
+    @take_output(node, output, was_killed: at >= lived)
+    if @history.violation is not none { return }
   }
 
-  if reply.trouble is some(trouble) { return :broken_node(node, trouble) }
+  if reply.trouble is some(trouble) { return @blame(node, trouble) }
   if kill_point is not none {
     @down.add(node)
     @record(:killed(node))
   }
-
-  none
 }
 
 // How many of its outputs a node got out before it was killed. Losing the rest catches a node that
@@ -176,44 +188,33 @@ fn count_before_kill(outputs: [Output], on_time: Size, point: u32) -> Size {
   earliest + Int(point) % (on_time - earliest + 1)
 }
 
-fn Run.take_output(edit self, node: Node, output: Output, was_killed: Bool = false) -> Failure? {
+fn Run.protocol_breach(self, node: Node, output: Output) -> Text? {
+  next = @history.logs.next_index(node)
   match output {
-    :send(outgoing) => return @send(node, outgoing, was_killed)
+    :send(outgoing) if outgoing.to >= @node_count() =>
+      "sent a message to n{outgoing.to}, which doesn't exist"
+    :commit(commit) if commit.index > next => "committed index {commit.index} before index {next}"
+    else => none
+  }
+}
+
+fn Run.take_output(edit self, node: Node, output: Output, was_killed: Bool = false) {
+  match output {
+    :send(outgoing) => @send(node, outgoing, was_killed)
     :save(save) if was_killed => @record(:save_lost(node, save.key))
     :save(save) => {
       @disks[node][save.key] = save.value
       @record(:saved(node, save.key, save.value.json()))
     }
-    :leader(leader) => {
-      @record(:led(node, leader.term))
-      if @leaders.report(node, leader.term) is some(violation) { return :violation(violation) }
-    }
-    :commit(commit) => return @commit(node, commit)
+    :leader(leader) => @record(:led(node, leader.term))
+    :commit(commit) => @record(:committed(node, commit.index, commit.normalized_entries()))
     :done(_) => panic("a reply ends before its done")
   }
-
-  none
 }
 
-fn Run.send(edit self, from: Node, outgoing: Outgoing, was_killed: Bool) -> Failure? {
+fn Run.send(edit self, from: Node, outgoing: Outgoing, was_killed: Bool) {
   to = outgoing.to
-  if to >= @node_count() {
-    return :broken_node(from, "sent a message to n{to}, which doesn't exist")
-  }
-
   fate: Fate = if was_killed { :dropped(:sender_killed) } else { @schedule.fate(from, to) }
   message = @relay.send(@now, from, to, outgoing.body.json(), fate)
   @record(:sent(message, fate))
-  none
-}
-
-fn Run.commit(edit self, node: Node, commit: Commit) -> Failure? {
-  next = @logs.next_index(node)
-  if commit.index > next {
-    return :broken_node(node, "committed index {commit.index} before index {next}")
-  }
-
-  entries = commit.normalized_entries()
-  @record(:committed(node, commit.index, entries))
-  :violation(try @logs.report(node, commit.index, entries))
 }

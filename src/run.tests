@@ -1,4 +1,4 @@
-import ./protocol { Leader, Save }
+import ./protocol { Commit, Leader, Save }
 import ./schedule { FaultKind }
 
 fn calm_run() -> Run {
@@ -22,16 +22,16 @@ test "a second leader of a term fails the run" {
   var run = calm_run()
   run.play([[led(1)], [], []])
   run.play([[led(1)], [led(2)], []])
-  expect run.failure is none
+  expect run.failure() is none
   run.play([[], [], [led(1)]])
-  expect run.failure == :violation(:two_leaders(1)) and run.now == 2
+  expect run.failure() == :violation(:two_leaders(1)) and run.now == 2
 }
 
 test "diverging commits fail the run" {
   var run = calm_run()
   run.play([[committed(1, ["a", "b"])], [committed(1, ["a"])], []])
   run.play([[], [committed(2, ["x"])], []])
-  expect run.failure == :violation(:diverged(2))
+  expect run.failure() == :violation(:diverged(2))
 }
 
 test "a node that breaks the protocol fails the run" {
@@ -42,7 +42,7 @@ test "a node that breaks the protocol fails the run" {
 
   var run = calm_run()
   run.play([[], [output], []])
-  expect run.failure == :broken_node(1, trouble)
+  expect run.failure() == :broken_node(1, trouble)
 }
 
 test "a crash doesn't hide a violation in the same tick" {
@@ -52,7 +52,7 @@ test "a crash doesn't hide a violation in the same tick" {
     (0, Reply { outputs: [led(1)], trouble: "exited with code 1" }),
   ]))
 
-  expect run.failure == :violation(:two_leaders(1))
+  expect run.failure() == :violation(:two_leaders(1))
 }
 
 test "a kill can come anywhere after the last report" {
@@ -80,7 +80,7 @@ test "what the nodes are given agrees with the partitions, drops and saves on re
   var run = Run.new(Setup { seed, node_count: 3 })
   var sides: List<Int> = [0, 0, 0], dropped = Set<Text>(), saved = Map<Node, Text>()
   for _ in 0..100 {
-    seen = run.events.size
+    seen = run.history.events.size
     var inputs = Map<Node, List<Input>>()
     run.play_tick(round => {
       inputs = round.inputs
@@ -88,7 +88,7 @@ test "what the nodes are given agrees with the partitions, drops and saves on re
     })
 
     saved_before = saved
-    for event in run.events[seen..] {
+    for event in run.history.events[seen..] {
       match event.action {
         :partitioned(partition) => sides = partition.sides
         :healed => sides = [0, 0, 0]
@@ -110,7 +110,7 @@ test "what the nodes are given agrees with the partitions, drops and saves on re
     }
   }
 
-  expect run.failure is none and dropped.size == run.relay.dropped.size
+  expect run.failure() is none and dropped.size == run.relay.dropped.size
 }
 
 test "the order that replies come in makes no difference" (seed: u64) {
@@ -123,5 +123,5 @@ test "the order that replies come in makes no difference" (seed: u64) {
     })
   }
 
-  expect one.events == other.events
+  expect one.history.events == other.history.events
 }

@@ -4,7 +4,7 @@ import /src/schedule { Setup }
 
 fn play(setup: Setup, ticks: Int, bug: Bug?) -> Run {
   var state = Run.new(setup), nodes = Map<Node, Raft>()
-  while state.now < ticks and state.failure is none {
+  while state.now < ticks and state.failure() is none {
     state.play_tick(round => {
       var replies = Map<Node, Reply>()
       for node, inputs in round.inputs {
@@ -25,7 +25,7 @@ fn play(setup: Setup, ticks: Int, bug: Bug?) -> Run {
 test "a correct node passes, and commits entries" {
   (seed, node_count) = (each(1..=4), each(1, 3, 5))
   state = play(Setup { seed: u64(seed), node_count }, 500, none)
-  expect state.failure is none and state.logs.by_node.any(log => log.size > 0)
+  expect state.failure() is none and state.history.logs.by_node.any(log => log.size > 0)
 }
 
 // The seeds were found by counting up from 1.
@@ -39,6 +39,6 @@ test "each bug is caught, in a run that a correct node passes" {
 
   setup = Setup { seed: u64(seed), node_count }
   state = play(setup, 2000, bug)
-  expect state.failure == :violation(violation)
-  expect play(setup, state.now + 1, none).failure is none
+  expect state.failure() == :violation(violation)
+  expect play(setup, state.now + 1, none).failure() is none
 }
