@@ -1,11 +1,12 @@
 // One run of a cluster, a tick at a time. It uses no ports, so what it does depends only on the
 // setup and on the nodes' replies, and not on how fast they come or which comes first.
 import json { RawJson }
-import ./history { Action, History }
+import ./history { Event, History }
 import ./monitor { Node, Violation }
 import ./protocol { Incoming, Init, Input, Outgoing, Output, Submit, Time }
-import ./relay { Fate, Partition, Relay, Tick }
-import ./schedule { Kill, Schedule, Setup }
+import ./relay { Fate, MessageId, Partition, Relay, Tick }
+import ./schedule { Kill, Plan, Schedule, Setup }
+import ./traffic
 
 // What to do with the nodes in one tick, in the order of the last three fields.
 pub data Round { tick: Tick, starts: List<Node>, inputs: Map<Node, List<Input>>, kill: Node? }
@@ -33,6 +34,24 @@ pub type Run {
   // What each node has saved, which it gets back when it restarts.
   disks: List<Map<Text, RawJson>>,
 }
+  // The relay works with the partition and the kills that are on record.
+  claim if traffic.current_partition(@history.events) is some(partition) {
+    @partition == partition
+  } else {
+    every side in @partition.sides { side == 0 }
+  }
+  claim every node: Node { @down.has(node) == traffic.is_down(@history.events, node) }
+  // The history has each message that's on its way, and each drop.
+  claim every _, flight in @relay.in_flight { traffic.was_sent(@history.events, flight.message) }
+  claim every event in @history.events {
+    if event.action is :sent(message, _) {
+      message.id < @relay.sent_count
+        and if @relay.in_flight.get(message.id) is some(flight) { flight.message == message }
+    }
+  }
+  claim every id: MessageId {
+    @relay.dropped.has(id) == traffic.was_dropped(@history.events, id)
+  }
 
 pub fn Run.new(setup: Setup) -> Run uses nothing {
   Run {
@@ -67,12 +86,28 @@ pub fn Run.play_tick<E>(edit self, exchange: fn(Round) -> Map<Node, Reply> fails
   require @failure() is none
 
   plan = @schedule.plan(@now)
+  round = @start_round(plan)
+  @take_replies(exchange(round), plan.kill)
+  if @failure() is none { @now += 1 }
+}
+
+// Injects the tick's faults, and works out all that each node is given.
+fn Run.start_round(edit self, plan: Plan) -> Round {
+  claim every node, inputs in result.inputs { traffic.may_be_given(@history.events, node, inputs) }
+
   if plan.network is some(change) { @change_network(change) }
 
   var inputs = List.filled(@node_count(), List<Input>())
   for start in plan.starts { inputs[start.node].push(@start(start)) }
-  @deliver(edit inputs)
-  for node in plan.submits { inputs[node].push(@submit(node)) }
+  while @settle_next(edit inputs) {
+    invariant all_may_be_given(@history.events, inputs)
+  }
+
+  for node in plan.submits {
+    invariant all_may_be_given(@history.events, inputs)
+
+    @submit(node, edit inputs)
+  }
 
   var round = Round {
     tick: @now,
@@ -82,11 +117,15 @@ pub fn Run.play_tick<E>(edit self, exchange: fn(Round) -> Map<Node, Reply> fails
   }
 
   for node, received in take inputs {
+    invariant every other, given in round.inputs {
+      traffic.may_be_given(@history.events, other, given)
+    }
+
+    prove traffic.may_be_given(@history.events, node, received)
     if not @down.has(node) { round.inputs[node] = received + [:tick(Time { tick: @now })] }
   }
 
-  @take_replies(exchange(round), plan.kill)
-  if @failure() is none { @now += 1 }
+  round
 }
 
 // Takes what the nodes wrote after their last `done`. It counts as the end of the last tick, so
@@ -99,8 +138,6 @@ pub fn Run.finish(edit self, replies: Map<Node, Reply>) uses nothing {
   if @failure() is none { @now += 1 }
 }
 
-fn Run.record(edit self, take action: Action) { @history.record(@now, action) }
-
 fn Run.blame(edit self, node: Node, take trouble: Text) {
   if @broken is none { @broken = (node, trouble) }
 }
@@ -109,39 +146,77 @@ fn Run.change_network(edit self, change: schedule.NetworkChange) {
   match change {
     :partition(partition) => {
       @partition = partition
-      @record(:partitioned(partition))
+      @history.record(@now, :partitioned(partition))
     }
     :heal => {
       @partition = Partition.healed(@node_count())
-      @record(:healed)
+      @history.record(@now, :healed)
     }
   }
 }
 
 fn Run.start(edit self, start: schedule.Start) -> Input {
   node = start.node
-  if @down.swap_remove(node) { @record(:restarted(node)) }
+  if @down.swap_remove(node) { @history.record(@now, :restarted(node)) }
   :init(Init { node, node_count: @node_count(), seed: start.seed, saved: @disks[node] })
 }
 
-fn Run.deliver(edit self, edit inputs: [List<Input>]) {
-  while @relay.next_arrival(@now, @partition, @down) is some(arrival) {
-    match arrival {
-      :delivered(message) => {
-        body = RawJson.read_json(message.body) else panic("a body was JSON when it was sent")
-        inputs[message.to].push(:message(Incoming { from: message.from, body }))
-        @record(:delivered(message))
+// Delivers or drops the next message that's due. Returns false if there's none.
+fn Run.settle_next(edit self, edit inputs: [List<Input>]) -> Bool {
+  proved require all_may_be_given(@history.events, inputs)
+  claim all_may_be_given(@history.events, inputs)
+
+  spec earlier = @history.events
+  spec given = inputs
+  arrival = @relay.next_arrival(@now, @partition, @down) else return false
+  match arrival {
+    :delivered(message) => {
+      body = RawJson.read_json(message.body) else panic("a body was JSON when it was sent")
+      inputs[message.to].push(:message(Incoming { from: message.from, body }))
+      @history.record(@now, :delivered(message))
+      prove traffic.may_arrive(earlier, message.to, message)
+      prove traffic.may_arrive(@history.events, message.to, message)
+      prove every node, received in given {
+        traffic.may_be_given(@history.events, node, received)
+      } by {
+        traffic.still_may_be_given(earlier, @history.events[earlier.size], node, received)
       }
-      :dropped(message, reason) => @record(:dropped(message, reason))
+
+      prove traffic.may_be_given(@history.events, message.to, inputs[message.to])
+    }
+    :dropped(message, reason) => {
+      @history.record(@now, :dropped(message, reason))
+      prove not traffic.has_clear_path(earlier, message)
+      prove every node, received in given {
+        traffic.may_be_given(@history.events, node, received)
+      } by {
+        traffic.still_may_be_given(earlier, @history.events[earlier.size], node, received)
+      }
     }
   }
+
+  true
 }
 
-fn Run.submit(edit self, node: Node) -> Input {
+spec fn all_may_be_given(events: [Event], inputs: [List<Input>]) -> Bool {
+  every node, received in inputs { traffic.may_be_given(events, node, received) }
+}
+
+fn Run.submit(edit self, node: Node, edit inputs: [List<Input>]) {
+  proved require all_may_be_given(@history.events, inputs)
+  claim all_may_be_given(@history.events, inputs)
+
+  spec earlier = @history.events
+  spec given = inputs
   @submitted_count += 1
   entry = "e{@submitted_count}"
-  @record(:submitted(node, entry))
-  :submit(Submit { entry })
+  @history.record(@now, :submitted(node, entry))
+  inputs[node].push(:submit(Submit { entry }))
+  prove every other, received in given {
+    traffic.may_be_given(@history.events, other, received)
+  } by {
+    traffic.still_may_be_given(earlier, @history.events[earlier.size], other, received)
+  }
 }
 
 // A violation ends the run at once, but the other nodes are still heard after one has broken.
@@ -170,7 +245,7 @@ fn Run.take_reply(edit self, node: Node, reply: Reply, kill_point: u32?) {
   if reply.trouble is some(trouble) { return @blame(node, trouble) }
   if kill_point is not none {
     @down.add(node)
-    @record(:killed(node))
+    @history.record(@now, :killed(node))
   }
 }
 
@@ -201,13 +276,14 @@ fn Run.protocol_breach(self, node: Node, output: Output) -> Text? {
 fn Run.take_output(edit self, node: Node, output: Output, was_killed: Bool = false) {
   match output {
     :send(outgoing) => @send(node, outgoing, was_killed)
-    :save(save) if was_killed => @record(:save_lost(node, save.key))
+    :save(save) if was_killed => @history.record(@now, :save_lost(node, save.key))
     :save(save) => {
       @disks[node][save.key] = save.value
-      @record(:saved(node, save.key, save.value.json()))
+      @history.record(@now, :saved(node, save.key, save.value.json()))
     }
-    :leader(leader) => @record(:led(node, leader.term))
-    :commit(commit) => @record(:committed(node, commit.index, commit.normalized_entries()))
+    :leader(leader) => @history.record(@now, :led(node, leader.term))
+    :commit(commit) =>
+      @history.record(@now, :committed(node, commit.index, commit.normalized_entries()))
     :done(_) => panic("a reply ends before its done")
   }
 }
@@ -216,5 +292,5 @@ fn Run.send(edit self, from: Node, outgoing: Outgoing, was_killed: Bool) {
   to = outgoing.to
   fate: Fate = if was_killed { :dropped(:sender_killed) } else { @schedule.fate(from, to) }
   message = @relay.send(@now, from, to, outgoing.body.json(), fate)
-  @record(:sent(message, fate))
+  @history.record(@now, :sent(message, fate))
 }
