@@ -4,7 +4,7 @@ import json { RawJson }
 import ./history { Event, History }
 import ./monitor { Node, Violation }
 import ./protocol { Incoming, Init, Input, Outgoing, Output, Submit, Time }
-import ./relay { Fate, MessageId, Partition, Relay, Tick }
+import ./relay { Fate, Flight, Message, MessageId, Partition, Relay, Tick }
 import ./schedule { Kill, Plan, Schedule, Setup }
 import ./traffic
 
@@ -47,6 +47,14 @@ pub type Run {
     if event.action is :sent(message, _) {
       message.id < @relay.sent_count
         and if @relay.in_flight.get(message.id) is some(flight) { flight.message == message }
+    }
+  }
+  // No message vanishes.
+  claim every event in @history.events {
+    if event.action is :sent(message, _) {
+      @relay.in_flight.has(message.id)
+        or @relay.dropped.has(message.id)
+        or traffic.was_delivered(@history.events, message)
     }
   }
   claim every id: MessageId {
@@ -95,37 +103,76 @@ pub fn Run.play_tick<E>(edit self, exchange: fn(Round) -> Map<Node, Reply> fails
 fn Run.start_round(edit self, plan: Plan) -> Round {
   claim every node, inputs in result.inputs { traffic.may_be_given(@history.events, node, inputs) }
 
+  // Each message that's due is settled now, and is given to its node if its path is clear.
+  claim every _, flight in @relay.in_flight { flight.due > @now }
+  claim every _, flight in old @relay.in_flight {
+    if flight.due <= @now and traffic.has_clear_path(@history.events, flight.message) {
+      result.inputs.get(flight.message.to) is some(inputs)
+        and traffic.is_given(flight.message, inputs)
+    }
+  }
+
+  spec flights = @relay.in_flight
   if plan.network is some(change) { @change_network(change) }
 
   var inputs = List.filled(@node_count(), List<Input>())
   for start in plan.starts { inputs[start.node].push(@start(start)) }
   while @settle_next(edit inputs) {
     invariant all_may_be_given(@history.events, inputs)
+    invariant none_withheld(flights, self, inputs)
   }
 
   for node in plan.submits {
     invariant all_may_be_given(@history.events, inputs)
+    invariant none_withheld(flights, self, inputs)
 
     @submit(node, edit inputs)
   }
 
-  var round = Round {
+  spec given = inputs
+  round = Round {
     tick: @now,
     starts: plan.starts.map(start => start.node),
-    inputs: Map(),
+    inputs: @with_ticks(inputs),
     kill: plan.kill?.node,
   }
 
-  for node, received in take inputs {
-    invariant every other, given in round.inputs {
-      traffic.may_be_given(@history.events, other, given)
-    }
+  prove every node, received in round.inputs {
+    traffic.may_be_given(@history.events, node, received)
+  } by {
+    prove traffic.may_be_given(@history.events, node, given[node])
+  }
 
-    prove traffic.may_be_given(@history.events, node, received)
-    if not @down.has(node) { round.inputs[node] = received + [:tick(Time { tick: @now })] }
+  prove every _, flight in flights {
+    if flight.due <= @now and traffic.has_clear_path(@history.events, flight.message) {
+      round.inputs.get(flight.message.to) is some(received)
+        and traffic.is_given(flight.message, received)
+    }
+  } by {
+    prove flight.message.to < given.size
+      and traffic.is_given(flight.message, given[flight.message.to])
+    prove not @down.has(flight.message.to)
   }
 
   round
+}
+
+// The inputs of each node that's running, with the tick that ends them.
+fn Run.with_ticks(self, take inputs: List<List<Input>>) -> Map<Node, List<Input>> {
+  claim every node: Node {
+    result.has(node) == (node < (old inputs).size and not @down.has(node))
+  }
+
+  claim every node, received in result {
+    identical(received, (old inputs)[node] + [Input.tick(Time { tick: @now })])
+  }
+
+  var running = Map<Node, List<Input>>()
+  for node, received in take inputs {
+    if not @down.has(node) { running[node] = received + [:tick(Time { tick: @now })] }
+  }
+
+  running
 }
 
 // Takes what the nodes wrote after their last `done`. It counts as the end of the last tick, so
@@ -165,6 +212,15 @@ fn Run.start(edit self, start: schedule.Start) -> Input {
 fn Run.settle_next(edit self, edit inputs: [List<Input>]) -> Bool {
   proved require all_may_be_given(@history.events, inputs)
   claim all_may_be_given(@history.events, inputs)
+  claim result or every _, flight in @relay.in_flight { flight.due > @now }
+  claim keeps_paths(old self, self) and keeps_inputs(old inputs, inputs)
+  claim every id, flight in old @relay.in_flight {
+    if traffic.has_clear_path(@history.events, flight.message) {
+      @relay.in_flight.get(id) == flight
+        or (flight.message.to < inputs.size
+          and traffic.is_given(flight.message, inputs[flight.message.to]))
+    }
+  }
 
   spec earlier = @history.events
   spec given = inputs
@@ -198,6 +254,32 @@ fn Run.settle_next(edit self, edit inputs: [List<Input>]) -> Bool {
   true
 }
 
+// True if each of these flights whose path is clear is still on its way, or is among the inputs.
+spec fn none_withheld(flights: Map<MessageId, Flight>, run: Run, inputs: [List<Input>]) -> Bool {
+  every id, flight in flights {
+    if traffic.has_clear_path(run.history.events, flight.message) {
+      run.relay.in_flight.get(id) == flight
+        or (flight.message.to < inputs.size
+          and traffic.is_given(flight.message, inputs[flight.message.to]))
+    }
+  }
+}
+
+spec fn keeps_paths(was: Run, now: Run) -> Bool {
+  every message: Message {
+    traffic.has_clear_path(was.history.events, message)
+      == traffic.has_clear_path(now.history.events, message)
+  }
+}
+
+spec fn keeps_inputs(was: [List<Input>], now: [List<Input>]) -> Bool {
+  was.size == now.size and every node in 0..was.size {
+    every message: Message {
+      if traffic.is_given(message, was[node]) { traffic.is_given(message, now[node]) }
+    }
+  }
+}
+
 spec fn all_may_be_given(events: [Event], inputs: [List<Input>]) -> Bool {
   every node, received in inputs { traffic.may_be_given(events, node, received) }
 }
@@ -205,6 +287,7 @@ spec fn all_may_be_given(events: [Event], inputs: [List<Input>]) -> Bool {
 fn Run.submit(edit self, node: Node, edit inputs: [List<Input>]) {
   proved require all_may_be_given(@history.events, inputs)
   claim all_may_be_given(@history.events, inputs)
+  claim keeps_paths(old self, self) and keeps_inputs(old inputs, inputs)
 
   spec earlier = @history.events
   spec given = inputs

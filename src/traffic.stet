@@ -37,6 +37,12 @@ pub spec fn was_sent(events: [Event], message: Message) -> Bool {
   any event in events { event.action is :sent(sent, _) and sent == message }
 }
 
+pub spec fn was_delivered(events: [Event], message: Message) -> Bool {
+  any event in events {
+    event.action is :delivered(delivered) and delivered == message
+  }
+}
+
 pub spec fn was_dropped(events: [Event], id: MessageId) -> Bool {
   any event in events { drops(event.action, id) }
 }
@@ -53,6 +59,10 @@ pub spec fn carries(input: Input, message: Message) -> Bool {
   input is :message(incoming)
     and incoming.from == message.from
     and if RawJson.read_json(message.body) returns body { body == incoming.body }
+}
+
+pub spec fn is_given(message: Message, inputs: [Input]) -> Bool {
+  any input in inputs { carries(input, message) }
 }
 
 // True if the message was sent to this node from its own side of the current partition, and has
