@@ -1,7 +1,7 @@
 // One run of a cluster, a tick at a time. It uses no ports, so what it does depends only on the
 // setup and on the nodes' replies, and not on how fast they come or which comes first.
 import json { RawJson }
-import ./history { Event, History }
+import ./history { Action, Event, History }
 import ./monitor { Node, Violation }
 import ./protocol { Incoming, Init, Input, Outgoing, Output, Submit, Time }
 import ./relay { Fate, Flight, Message, MessageId, Partition, Relay, Tick }
@@ -73,8 +73,39 @@ pub fn Run.new(setup: Setup) -> Run uses nothing {
 
 pub fn Run.node_count(self) -> Size { @schedule.setup.node_count }
 
+spec fn Run.is_sound(self) -> Bool { @history.violation is none and @broken is none }
+
+// True if no node was in trouble, and all of their reports and messages are among the events.
+spec fn are_on_record(replies: Map<Node, Reply>, events: [Event]) -> Bool {
+  every node, reply in replies { is_on_record(node, reply, events) }
+}
+
+spec fn is_on_record(node: Node, reply: Reply, events: [Event]) -> Bool {
+  reply.trouble is none
+    and every output in reply.outputs + reply.late { is_recorded(node, output, events) }
+}
+
+spec fn is_recorded(node: Node, output: Output, events: [Event]) -> Bool {
+  output is :save(_) or any event in events { records(event.action, node, output) }
+}
+
+spec fn records(action: Action, node: Node, output: Output) -> Bool {
+  match (action, output) {
+    (:led(by, term), :leader(leader)) => by == node and term == leader.term
+    (:committed(by, index, entries), :commit(commit)) => by == node
+      and index == commit.index
+      and if commit.normalized_entries() returns normalized { entries == normalized }
+    (:sent(message, _), :send(outgoing)) => message.from == node
+      and message.to == outgoing.to
+      and if outgoing.body.json() returns body { message.body == body }
+    else => false
+  }
+}
+
 // A broken node doesn't hide a violation in the same tick.
 pub fn Run.failure(self) -> Failure? {
+  claim (result is none) == @is_sound()
+
   // A run that hasn't failed has no two reports that conflict, about any term or index.
   claim if result is not some(:violation(_)) {
     every violation: Violation { not history.has_conflict(@history.events, violation) }
@@ -92,11 +123,27 @@ pub fn Run.failure(self) -> Failure? {
 // Plays one tick. `exchange` carries out the round, and returns the reply of each node in it.
 pub fn Run.play_tick<E>(edit self, exchange: fn(Round) -> Map<Node, Reply> fails E) uses nothing {
   require @failure() is none
+  claim if succeeds and @is_sound() {
+    last Run.ask(_, _, _) returned replies and are_on_record(replies, @history.events)
+  }
 
   plan = @schedule.plan(@now)
   round = @start_round(plan)
-  @take_replies(exchange(round), plan.kill)
+  @take_replies(@ask(round, exchange), plan.kill)
   if @failure() is none { @now += 1 }
+}
+
+// Every round goes to the nodes through here.
+fn Run.ask<E>(
+  self,
+  round: Round,
+  exchange: fn(Round) -> Map<Node, Reply> fails E,
+) -> Map<Node, Reply> {
+  proved require every node, inputs in round.inputs {
+    traffic.may_be_given(@history.events, node, inputs)
+  }
+
+  exchange(round)
 }
 
 // Injects the tick's faults, and works out all that each node is given.
@@ -179,6 +226,7 @@ fn Run.with_ticks(self, take inputs: List<List<Input>>) -> Map<Node, List<Input>
 // that a run of the same length replays a failure.
 pub fn Run.finish(edit self, replies: Map<Node, Reply>) uses nothing {
   require @failure() is none, @now > 0
+  claim if @is_sound() { are_on_record(replies, @history.events) }
 
   @now -= 1
   @take_replies(replies, none)
@@ -304,7 +352,14 @@ fn Run.submit(edit self, node: Node, edit inputs: [List<Input>]) {
 
 // A violation ends the run at once, but the other nodes are still heard after one has broken.
 fn Run.take_replies(edit self, replies: Map<Node, Reply>, kill: Kill?) {
-  for node in replies.keys().sorted() {
+  claim if @is_sound() { are_on_record(replies, @history.events) }
+
+  nodes = replies.keys().sorted()
+  for at, node in nodes {
+    invariant if @is_sound() {
+      every heard in nodes[..at] { is_on_record(heard, replies[heard], @history.events) }
+    }
+
     kill_point = if kill is some(k) and k.node == node { k.point } else { none }
     @take_reply(node, replies[node], kill_point)
     if @history.violation is not none { return }
@@ -312,6 +367,11 @@ fn Run.take_replies(edit self, replies: Map<Node, Reply>, kill: Kill?) {
 }
 
 fn Run.take_reply(edit self, node: Node, reply: Reply, kill_point: u32?) {
+  claim (old @history.events).is_prefix_of(@history.events)
+  claim if @is_sound() {
+    (old self).is_sound() and is_on_record(node, reply, @history.events)
+  }
+
   outputs = reply.outputs + reply.late
   lived = if kill_point is some(point) {
     count_before_kill(outputs, reply.outputs.size, point)
@@ -320,6 +380,10 @@ fn Run.take_reply(edit self, node: Node, reply: Reply, kill_point: u32?) {
   }
 
   for at, output in outputs {
+    invariant (old @history.events).is_prefix_of(@history.events)
+    invariant if @is_sound() { (old self).is_sound() }
+    invariant every taken in outputs[..at] { is_recorded(node, taken, @history.events) }
+
     if @protocol_breach(node, output) is some(trouble) { return @blame(node, trouble) }
     @take_output(node, output, was_killed: at >= lived)
     if @history.violation is not none { return }
@@ -357,6 +421,10 @@ fn Run.protocol_breach(self, node: Node, output: Output) -> Text? {
 }
 
 fn Run.take_output(edit self, node: Node, output: Output, was_killed: Bool = false) {
+  claim (old @history.events).is_prefix_of(@history.events)
+  claim is_recorded(node, output, @history.events)
+  claim if @is_sound() { (old self).is_sound() }
+
   match output {
     :send(outgoing) => @send(node, outgoing, was_killed)
     :save(save) if was_killed => @history.record(@now, :save_lost(node, save.key))
