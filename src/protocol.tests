@@ -24,6 +24,23 @@ test "entries are compared by value" {
     == [`{"a":"A","b":1}`, "null"]
 }
 
+test "entries that are nearly alike still differ" {
+  pair = each(
+    "9007199254740992, 9007199254740993",
+    "0.1, 0.10000000000000000001",
+    "1e999, 2e999",
+    `1, "1"`,
+    `"a", "A"`,
+    `"a b", "ab"`,
+    `"\ud800", "\ud801"`,
+    "[1, 2], [2, 1]",
+    `{}, {"a": null}`,
+  )
+
+  entries = entries_of("\{\"type\":\"commit\",\"index\":1,\"entries\":[{pair}]}")
+  expect entries.size == 2 and entries[0] != entries[1]
+}
+
 test "a line that's malformed or out of range is refused" {
   line = each(
     "",

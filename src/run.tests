@@ -125,3 +125,47 @@ test "the order that replies come in makes no difference" (seed: u64) {
 
   expect one.history.events == other.history.events
 }
+
+// The partitions, heals, kills and restarts that a schedule plans for a run's first 60 ticks.
+fn planned(setup: Setup) -> List<Event> {
+  var schedule = Schedule.new(setup), events = List<Event>()
+  for tick in 0..60 {
+    plan = schedule.plan(tick)
+    var actions = List<Action>()
+    if plan.network is some(change) {
+      actions.push(if change is :partition(partition) { :partitioned(partition) } else { :healed })
+    }
+
+    if tick > 0 {
+      actions.append(plan.starts.map(start => Action.restarted(start.node)))
+    }
+
+    if plan.kill is some(kill) { actions.push(:killed(kill.node)) }
+    events.append(actions.map(action => Event { tick, action }))
+  }
+
+  events
+}
+
+test "a run has the faults that its seed planned, whatever the nodes write" (
+  seed: u64,
+  is_silent: Bool,
+) {
+  setup = Setup { seed, node_count: 3 }
+  var run = Run.new(setup)
+  for _ in 0..60 {
+    if is_silent { run.play([[], [], []]) } else { run.play_tick(round => chatter(round, 3)) }
+  }
+
+  var links = Schedule.new(setup), faults = List<Event>()
+  for event in run.history.events {
+    match event.action {
+      :partitioned(_) | :healed | :restarted(_) | :killed(_) => faults.push(event)
+      :sent(message, fate) if fate != :dropped(:sender_killed) =>
+        expect fate == links.fate(message.from, message.to)
+      else => {}
+    }
+  }
+
+  expect faults == planned(setup)
+}
