@@ -170,13 +170,11 @@ fn Run.start_round(edit self, plan: Plan) -> Round {
   }
 
   for node in plan.submits {
-    invariant all_may_be_given(@history.events, inputs)
     invariant none_withheld(flights, self, inputs)
 
     @submit(node, edit inputs)
   }
 
-  spec given = inputs
   round = Round {
     tick: @now,
     starts: plan.starts.map(start => start.node),
@@ -186,8 +184,6 @@ fn Run.start_round(edit self, plan: Plan) -> Round {
 
   prove every node, received in round.inputs {
     traffic.may_be_given(@history.events, node, received)
-  } by {
-    prove traffic.may_be_given(@history.events, node, given[node])
   }
 
   prove every _, flight in flights {
@@ -196,8 +192,6 @@ fn Run.start_round(edit self, plan: Plan) -> Round {
         and traffic.is_given(flight.message, received)
     }
   } by {
-    prove flight.message.to < given.size
-      and traffic.is_given(flight.message, given[flight.message.to])
     prove not @down.has(flight.message.to)
   }
 
@@ -337,17 +331,10 @@ fn Run.submit(edit self, node: Node, edit inputs: [List<Input>]) {
   claim all_may_be_given(@history.events, inputs)
   claim keeps_paths(old self, self) and keeps_inputs(old inputs, inputs)
 
-  spec earlier = @history.events
-  spec given = inputs
   @submitted_count += 1
   entry = "e{@submitted_count}"
   @history.record(@now, :submitted(node, entry))
   inputs[node].push(:submit(Submit { entry }))
-  prove every other, received in given {
-    traffic.may_be_given(@history.events, other, received)
-  } by {
-    traffic.still_may_be_given(earlier, @history.events[earlier.size], other, received)
-  }
 }
 
 // A violation ends the run at once, but the other nodes are still heard after one has broken.

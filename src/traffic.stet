@@ -87,11 +87,11 @@ pub spec fn may_be_given(events: [Event], node: Node, inputs: [Input]) -> Bool {
   }
 }
 
-// An event takes nothing back from the nodes, unless it changes the network or drops a message
-// whose path is clear.
+// Settling a message takes nothing back from the nodes, since a drop is only ever of a message
+// whose path is blocked.
 pub proof fn still_may_be_given(events: [Event], next: Event, node: Node, inputs: [Input]) {
   require may_be_given(events, node, inputs)
-  require next.action is :delivered(_) | :dropped(_, _) | :submitted(_, _)
+  require next.action is :delivered(_) | :dropped(_, _)
   require if next.action is :dropped(dropped, _) {
     not has_clear_path(events, dropped) and every event in events {
       if event.action is :sent(sent, _) and sent.id == dropped.id { sent == dropped }
@@ -99,10 +99,4 @@ pub proof fn still_may_be_given(events: [Event], next: Event, node: Node, inputs
   }
 
   claim may_be_given(events + [next], node, inputs)
-
-  prove every event in events {
-    if event.action is :delivered(message) and may_arrive(events, node, message) {
-      may_arrive(events + [next], node, message)
-    }
-  }
 }
