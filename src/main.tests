@@ -69,6 +69,14 @@ test "a report that follows a done is judged, at whichever tick and however it's
   })
 }
 
+test "a report that follows the last done is logged" {
+  with_tool(() => {
+    Exec.register_once("node", node(answer_late(0, leader)))
+    result = run_command("run --seed 1 --nodes 1 --ticks 1 --without kill --log faults node")
+    expect result.exit_code == 0 and result.stderr == "info: leader seed=1 tick=0 node=n0 term=4\n"
+  })
+}
+
 test "a commit that follows the last done is compared" {
   (entry, exit_code, outcome) = each(
     ("a", 0, "seed 1: ok (0 elections won, 1 entry committed,"),
