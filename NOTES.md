@@ -6,7 +6,7 @@
 - **Does the printed fault schedule list each message's fault?** It lists every partition, heal, kill and restart, and gives the rates for messages, since those faults run into thousands. `--log faults` lists each one.
 - **May a node skip indexes, as after it installs a snapshot?** The spec compares committed prefixes, so no: a gap breaks the protocol.
 - **Should a node's time and output be limited?** The spec gives no limits, but a node that's stuck in a loop would hang the checker or use up its memory. So there are two, and options raise them.
-- **When has a node made its last report?** The spec doesn't say. At the end of a run its input is closed, and it has one second to exit. A kill gives no such warning. Either way, all that it wrote before its process ended is judged.
+- **When has a node made its last report?** The spec doesn't say. At the end of a run its input is closed, and it has one second to exit. A kill gives no such warning. Either way, a run only passes once all that the node wrote before its process ended has been judged.
 
 ## Rules that must always hold
 1. If two nodes report themselves leader of one term, the run fails. If they don't, nobody is accused of it.
@@ -15,9 +15,10 @@
 4. Every dropped message is recorded, and is never delivered later.
 5. The same seed and the same node binaries give the same fault schedule.
 6. The stretch of events that's printed shows the violation, and no shorter one does.
+7. A message that isn't dropped reaches its node unchanged when it's due, if the run lasts that long.
 
 ## Other rules
-- A run stops at its first violation. In one tick, nodes' outputs are taken in the order of their numbers, and a violation is reported ahead of a crash.
+- A run stops at its first violation. In one tick, nodes' outputs are taken in the order of their numbers, and a violation is reported ahead of a crash. Once a run has failed, the output that's still unread isn't judged.
 - A node is held to what it reported before a restart, so it can diverge from itself.
 - A kill never discards a leader or commit report that the node had written, even after its `done`, or what it wrote before that report.
 - What a node writes after its last `done` has to follow the protocol too, apart from a last line that has no line ending, which is ignored unless it's whole. Its exit code then doesn't matter.

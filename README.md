@@ -70,12 +70,31 @@ A kill can come between two lines of a tick's output, and the sends and saves af
 
 ## What's proved
 
-- A leader's report raises an alarm exactly when another node has already reported that term.
-- The comparison of two logs finds that they agree entry for entry, or names the first index where they differ. A commit raises an alarm exactly when it makes its node's log differ from one that was reported, and names that first index.
-- The relay never delivers a message across the partition that it's given, or to a node that's down.
-- Every message that the relay takes is still on its way, has been delivered or is recorded as dropped. Once it's dropped it's never delivered, and nor is a duplicate of it.
-- The stretch that's chosen begins and ends with reports that contradict each other about the failing term or index, and no shorter stretch does.
+The proofs start from the lines that were read from the nodes in a tick, once they're decoded, and end at the verdict and at the inputs that are to be written to each node.
 
-The compiler checks that the schedule, and the code that plays a tick, use no clock, outside randomness or other input besides the nodes' replies.
+About the verdict:
 
-The rest is only tested: that a seed repeats a whole run, that each report reaches those checks, that the relay is given the current partition and nodes get only what it delivers, the handling of processes, the printed report and the log. The tests also show that each of the sample node's four bugs is caught. A run that passes doesn't show that a node is correct.
+- Unless the run has failed, every leader report, commit and message that was read in a tick, or after the last one, is in the run's history.
+- A run that hasn't failed has no two reports in its history that conflict: no term has two leaders, and no index has two entries.
+- A run fails for a violation only if two reports in its history show it. For a divergence, no two reports differ at an earlier index.
+- Such a run always has a stretch to print, and putting it into words can't panic. The stretch begins and ends with reports that contradict each other about the failing term or index, and no shorter stretch does.
+- The comparison of two logs finds that they agree entry for entry, or names the first index where they differ.
+
+About messages, where partitions, kills and drops are those in the run's history:
+
+- A node is given only messages that were sent to it, with their own sender and body, that come from its own side of the current partition, and that have never been dropped. That covers duplicates too. A node that's down is given none.
+- Every message that was sent is still on its way, has been delivered, or is in the history as dropped.
+- The relay holds the very message that it was sent, until the tick that its fate and any delay on its link give. In that tick it's given to its node, unless a partition cuts it off or the node is down. A duplicated message comes around once more, and no other does.
+
+The proofs don't say that a tick ends, or that it can't panic. The compiler also checks that the schedule, and the code that plays a tick, use no clock, outside randomness or other input besides the nodes' replies.
+
+## What's only tested
+
+- The handling of processes: that each node's input is written to it, and that all of its output is read and decoded, including what follows a `done` when it's killed or the run ends.
+- How JSON is spelled: that entries count as the same exactly when their values are, and that a body keeps its value.
+- That a run has just the faults that its seed planned, whatever the nodes write, and that a seed repeats a whole run.
+- That a restarted node gets back what it saved, and that a node is only blamed for a real breach of the protocol.
+- The exit code, the wording of the report, and the log.
+- That each of the sample node's four bugs is caught.
+
+A run that passes doesn't show that a node is correct.
