@@ -267,6 +267,9 @@ fn Run.settle_next(edit self, edit inputs: [List<Input>]) -> Bool {
   spec earlier = @history.events
   spec given = inputs
   arrival = @relay.next_arrival(@now, @partition, @down) else return false
+
+  // The proof that every flight is on record takes a long search without this.
+  prove every _, flight in @relay.in_flight { traffic.was_sent(earlier, flight.message) }
   match arrival {
     :delivered(message) => {
       body = RawJson.read_json(message.body) else panic("a body was JSON when it was sent")
