@@ -84,7 +84,8 @@ About messages, where partitions, kills and drops are those in the run's history
 
 - A node is given only messages that were sent to it, with their own sender and body, that come from its own side of the current partition, and that have never been dropped. That covers duplicates too. A node that's down is given none.
 - Every message that was sent is still on its way, has been delivered, or is in the history as dropped.
-- The relay holds the very message that it was sent, until the tick that its fate and any delay on its link give. In that tick it's given to its node, unless a partition cuts it off or the node is down. A duplicated message comes around once more, and no other does.
+- The relay holds the very message that it was sent, which falls due at the tick that its fate and any delay on its link give. A duplicated message comes around once more, and no other does.
+- In each tick, every message that's due is given to its node, unless a partition cuts it off or the node is down.
 
 The proofs don't say that a tick ends, or that it can't panic. The compiler also checks that the schedule, and the code that plays a tick, use no clock, outside randomness or other input besides the nodes' replies.
 
@@ -93,7 +94,8 @@ The proofs don't say that a tick ends, or that it can't panic. The compiler also
 - The handling of processes: that each node's input is written to it, and that all of its output is read and decoded, including what follows a `done` when it's killed or the run ends.
 - How JSON is spelled: that entries count as the same exactly when their values are, and that a body keeps its value.
 - That a run has just the faults that its seed planned, whatever the nodes write, and that a seed repeats a whole run.
-- That a restarted node gets back what it saved, and that a node is only blamed for a real breach of the protocol.
+- That the relay is given the current tick, and the fate that's in the history.
+- That a restarted node gets back what it saved, and that a node is only blamed for what it did.
 - The exit code, the wording of the report, and the log.
 - That each of the sample node's four bugs is caught.
 

@@ -169,3 +169,31 @@ test "a run has the faults that its seed planned, whatever the nodes write" (
 
   expect faults == planned(setup)
 }
+
+test "each message arrives at the ticks that its fate on record gives" (seed: u64) {
+  var run = Run.new(Setup { seed, node_count: 2, without: [:partition, :kill] })
+  for _ in 0..60 { run.play_tick(round => chatter(round, 2)) }
+
+  var expected = List<(Tick, MessageId)>(), seen = List<(Tick, MessageId)>()
+  var stalls = Map<(Node, Node), Tick>()
+  for event in run.history.events {
+    if event.action is :delivered(message) { seen.push((event.tick, message.id)) }
+    :sent(message, fate) = event.action else continue
+    link = (message.from, message.to)
+    soonest = max(event.tick + 1, stalls.get(link) else 0)
+    ticks: List<Tick> = match fate {
+      :on_time => [soonest]
+      :dropped(_) => []
+      :delayed(lag) => [max(soonest, event.tick + 1 + lag)]
+      :reordered(lag) => [soonest + lag]
+      :duplicated(lag) => [soonest, soonest + lag]
+    }
+
+    if fate is :delayed(_) { stalls[link] = ticks[0] }
+    for tick in ticks {
+      if tick < 60 { expected.push((tick, message.id)) }
+    }
+  }
+
+  expect seen == expected.sorted()
+}
