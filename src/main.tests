@@ -206,8 +206,7 @@ test "the runs stop at the first that fails, and its replay prints the same" {
   scenarios.run(main, autostart: false, other_programs: _ => main(), () => {
     buggy = "leadercheck sample-node --bug vote-for-stale"
     first = run_command("run --seed 1 --runs 9 --nodes 3 {buggy}")
-    (_, some(options)) = first.stdout.cut_text("run the same nodes with: ") else panic("no replay")
-    expect first.exit_code == 1 and run_command("run {options.trim()} {buggy}") == first
+    expect first.exit_code == 1 and run_command("run {replay_options(first)} {buggy}") == first
   })
 }
 
@@ -224,5 +223,18 @@ test "the log has every fault and report, and a seed repeats it" {
     everything = run_command("run --log everything {arguments}").stderr
     expect everything.lines().any(line => line.starts_with("debug: delivered "))
     expect everything.lines().filter(line => line.starts_with("info: ")) == result.stderr.lines()
+  })
+}
+
+fn replay_options(failed: CommandResult) -> Text {
+  (_, some(options)) = failed.stdout.cut_text("run the same nodes with: ") else panic("no replay")
+  options.trim()
+}
+
+test "a split brain among slow nodes is replayed by the options that are printed" {
+  with_tool(() => {
+    Exec.register("node", node([ScriptStep.sleep(20s)] + answer(0, leader)))
+    first = run_command("run --seed 1 --nodes 2 --timeout 30s node")
+    expect first.exit_code == 1 and run_command("run {replay_options(first)} node") == first
   })
 }
