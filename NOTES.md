@@ -28,5 +28,5 @@
 - A delayed message holds up those behind it on its link, and a reordered one is overtaken by them.
 - Any number of nodes may be down at once, and a partition has two or three sides.
 - Partitions, kills and client requests depend only on the options. A shorter run is the start of a longer one with the same seed.
-- The replay options leave out `--timeout` and `--max-output`, which don't affect the schedule.
+- The replay options include `--timeout` and `--max-output` unless they have their default values.
 - When a node crashes, hangs or breaks the protocol, the first 100 events of that tick are printed in place of a stretch.

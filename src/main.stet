@@ -7,7 +7,7 @@ import cli
 import exec
 import io
 import ./event_log
-import ./processes { CannotStart, Processes }
+import ./processes { CannotStart, Limits, Processes, default_limits }
 import ./report
 import ./run { Run }
 import ./sample/node
@@ -22,13 +22,13 @@ type Leadercheck =
   | sample_node(SampleOptions)
 
 data Options {
-  seed: u64?,                        // the first run's seed (default: a random one)
-  runs: Count = 1,                   // how many seeds to try, counting up, until one fails
-  nodes: NodeCount = 5,              // the size of the cluster
-  ticks: Count = 2000,               // the length of each run
-  without: List<FaultKind>,          // leave out a kind of fault
-  timeout: Timeout = 10s,            // the real time that a node has to finish a tick
-  max_output: Count = 16,            // the megabytes that a node may write in a tick
+  seed: u64?,  // the first run's seed (default: a random one)
+  runs: Count = 1,  // how many seeds to try, counting up, until one fails
+  nodes: NodeCount = 5,  // the size of the cluster
+  ticks: Count = 2000,  // the length of each run
+  without: List<FaultKind>,  // leave out a kind of fault
+  timeout: Timeout = default_limits.timeout,  // the real time that a node has to finish a tick
+  max_output: Count = default_limits.output_mb,  // the megabytes that a node may write in a tick
   log: event_log.Detail = :nothing,  // what to log to standard error
 }
 
@@ -49,9 +49,10 @@ Options is cli.Cli {
   log as "--log DETAIL"
 }
 
+fn Options.limits(self) -> Limits { Limits { timeout: @timeout, output_mb: @max_output } }
+
 fn play(command: Command, setup: Setup, options: Options) -> Run {
-  limits = processes.Limits { timeout: options.timeout, output_mb: options.max_output }
-  var state = Run.new(setup), nodes = Processes.new(command, limits)
+  var state = Run.new(setup), nodes = Processes.new(command, options.limits())
   while state.now < options.ticks and state.failure() is none {
     logged = state.history.events.size
     state.play_tick(round => nodes.exchange(round))
@@ -76,7 +77,7 @@ fn check(command: Command, options: Options) -> u8 {
       Setup { seed, node_count: options.nodes, without: copy options.without },
       options,
     )
-    io.write_stdout(report.outcome(state))
+    io.write_stdout(report.outcome(state, options.limits()))
     if state.failure() is some(failure) {
       return if failure is :violation(_) { 1 } else { 3 }
     }

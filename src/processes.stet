@@ -17,6 +17,8 @@ pub data CannotStart { reason: LogLine }
 // stuck in a loop.
 pub data Limits { timeout: Duration, output_mb: Int }
 
+pub const default_limits = Limits { timeout: 10s, output_mb: 16 }
+
 // How long the nodes have to exit when a run is over. It's shorter than a tick's usual timeout,
 // since a node that ignores the end of its input adds this much to every run.
 const exit_grace = 1s

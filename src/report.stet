@@ -2,13 +2,14 @@
 import printf
 import ./history { Action, Event, History }
 import ./monitor { Node, Violation }
+import ./processes { Limits, default_limits }
 import ./relay { Fate, Message, Partition }
 import ./run { Run }
 import ./schedule { FaultKind, Schedule }
 
 // One line for a run that passed. For one that failed, all that's needed to understand and replay
 // it.
-pub fn outcome(state: Run) -> Text {
+pub fn outcome(state: Run, limits: Limits) -> Text {
   failure = state.failure() else return "{summary(state)}\n"
   (headline, evidence) = match failure {
     :violation(violation) => explain_violation(state.history, violation)
@@ -19,7 +20,7 @@ pub fn outcome(state: Run) -> Text {
     + fault_schedule(state)
     + [""]
     + evidence
-    + ["", "To replay it, run the same nodes with: {replay_options(state)}"]
+    + ["", "To replay it, run the same nodes with: {replay_options(state, limits)}"]
 
   // Nodes wrote parts of these lines.
   lines.map(line => printf.replace_control_chars(line) + "\n").join("")
@@ -92,10 +93,15 @@ fn message_faults(plan: Schedule) -> Text {
 }
 
 // A shorter run is a prefix of a longer one, so the replay stops at the tick that failed.
-fn replay_options(state: Run) -> Text {
+fn replay_options(state: Run, limits: Limits) -> Text {
   setup = state.schedule.setup
   var options = "--seed {setup.seed} --nodes {setup.node_count} --ticks {state.now + 1}"
   for kind in setup.without { options.add(" --without {kind.name}") }
+  if limits.timeout != default_limits.timeout { options.add(" --timeout {limits.timeout}") }
+  if limits.output_mb != default_limits.output_mb {
+    options.add(" --max-output {limits.output_mb}")
+  }
+
   options
 }
 

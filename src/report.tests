@@ -13,7 +13,7 @@ fn outcome_of(setup: Setup, ticks: Int, script: [(Int, Node, Output)]) -> Text {
     }))
   }
 
-  outcome(state)
+  outcome(state, default_limits)
 }
 
 fn calm() -> Setup {
