@@ -79,6 +79,17 @@ grep -q 'n0 wrote more in one tick than --max-output allows' out
 check 3 --seed 1 cat /dev/zero
 grep -q 'n0 wrote more in one tick than --max-output allows' out
 
+# A node isn't blamed while the checker is suspended, as by Ctrl-Z. This one suspends it for longer
+# than the timeout, and meanwhile writes more than a pipe holds.
+cat >suspend.sh <<'END'
+grep -q tick
+kill -STOP "$CHECKER"
+(sleep 3; kill -CONT "$CHECKER") &
+printf '%4000000s{"type":"done","tick":0}\n'
+cat
+END
+sh -c 'CHECKER=$$ exec "$PROGRAM" run --seed 1 --nodes 1 --ticks 1 --timeout 2s sh suspend.sh'
+
 # Killing a node kills what it started, and nothing outlives the checker.
 check 0 --seed 1 --nodes 3 --ticks 100 sh -c 'sleep 60 & echo $! >>pids; "$0" sample-node' "$PROGRAM"
 [ "$(wc -l <pids)" -gt 3 ]
