@@ -1,6 +1,6 @@
 // These run the real main on a simulated machine, with nodes that play scripts.
 import exec { Script, ScriptStep }
-import server/scenarios { CommandResult, run_command }
+import server/scenarios { CommandResult, run_command, start_command, wait }
 
 with scenarios
 
@@ -270,5 +270,28 @@ test "the options that are printed replay a failure, whatever the run was given"
     Exec.register("node", node(steps))
     first = run_command("run {options} node")
     expect run_command("run {replay_options(first)} node") == first
+  })
+}
+
+test "wherever the checker is suspended, the run ends as it would have" {
+  set_time_limit(120s)
+  (steps, outcome) = each(
+    (answer(0) + answer(1), "seed 1: ok"),
+    (answer(0), "seed 1: FAILED at tick 1: n0 didn't finish the tick within 10s"),
+    (
+      answer(0) + answer(1) + [:read_to_end, :sleep(50ms), :stdout(leader)],
+      "seed 1: FAILED at tick 1: n0 and n1 were both leader of term 4",
+    ),
+  )
+  suspend_after = each(0..60) * 1ms
+
+  with_tool(() => {
+    Exec.register("node", node(steps))
+    checker = start_command("run --seed 1 --nodes 2 --ticks 2 --without kill node")
+    wait(suspend_after)
+    checker.signal(:stop)
+    wait(1m)
+    checker.signal(:cont)
+    expect checker.wait_for_exit(11s) is not none and checker.stdout().starts_with(outcome)
   })
 }
