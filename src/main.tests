@@ -279,7 +279,8 @@ test "wherever the checker is suspended, the run ends as it would have" {
     (answer(0) + answer(1), "seed 1: ok"),
     (answer(0), "seed 1: FAILED at tick 1: n0 didn't finish the tick within 10s"),
     (
-      answer(0) + answer(1) + [:read_to_end, :sleep(50ms), :stdout(leader)],
+      // The padding fills the pipe, so this report has to wait for the checker.
+      answer(0) + answer(1) + [:read_to_end, :stdout(" ".repeat(300_000)), :stdout(leader)],
       "seed 1: FAILED at tick 1: n0 and n1 were both leader of term 4",
     ),
   )
