@@ -28,5 +28,6 @@
 - A delayed message holds up those behind it on its link, and a reordered one is overtaken by them.
 - Any number of nodes may be down at once, and a partition has two or three sides.
 - Partitions, kills and client requests depend only on the options. A shorter run is the start of a longer one with the same seed.
+- A node's time, in a tick or to exit, only runs while the checker is waiting for it. Suspending the checker, as with Ctrl-Z, costs a node at most 50 ms.
 - The replay options include `--timeout` and `--max-output` unless they have their default values.
 - When a node crashes, hangs or breaks the protocol, the first 100 events of that tick are printed in place of a stretch.

@@ -23,6 +23,9 @@ pub const default_limits = Limits { timeout: 10s, output_mb: 16 }
 // since a node that ignores the end of its input adds this much to every run.
 const exit_grace = 1s
 
+// The longest single wait for the nodes, and so the most that a pause of the checker can cost them.
+const longest_wait = 50ms
+
 type Process {
   lines: streams.LineReader,
   unread: List<u8> = [],
@@ -65,11 +68,9 @@ pub fn Processes.finish(edit self) -> Map<Node, Reply> {
   nodes = @by_node.keys()
   for node in nodes { @children.close(node) }
 
-  deadline = Clock.monotonic() + exit_grace
-  while not @children.is_empty() and not tasks.is_canceled() {
-    time_left = deadline - Clock.monotonic()
-    if time_left <= 0s { break }
-    tasks.limit_waits(time_left, () => @receive())
+  var time_left = exit_grace
+  while not @children.is_empty() and time_left > 0s and not tasks.is_canceled() {
+    @receive_within(edit time_left)
   }
 
   var replies = Map.of(nodes, node => (node, Reply {}))
@@ -113,13 +114,12 @@ fn Processes.kill(edit self, node: Node, edit reply: Reply) {
 
 // Waits until each node has finished the tick, or has shown that it won't.
 fn Processes.collect_replies(edit self, take nodes: List<Node>, tick: Tick) -> Map<Node, Reply> {
-  deadline = Clock.monotonic() + @limits.timeout
+  var time_left = @limits.timeout
   var replies = Map.of(nodes, node => (node, Reply {})), waiting = nodes
   loop {
     waiting.retain(node => not @by_node[node].read_reply(edit replies[node], tick))
-    time_left = deadline - Clock.monotonic()
     if waiting.is_empty() or time_left <= 0s or tasks.is_canceled() { break }
-    tasks.limit_waits(time_left, () => @receive())
+    @receive_within(edit time_left)
   }
 
   for node in waiting {
@@ -127,6 +127,15 @@ fn Processes.collect_replies(edit self, take nodes: List<Node>, tick: Tick) -> M
   }
 
   replies
+}
+
+// Waits for the nodes, and takes the wait from their time. A fixed deadline would also count the
+// time that the checker is busy or suspended, when they get no input and their output isn't read.
+fn Processes.receive_within(edit self, edit time_left: Duration) {
+  limit = min(time_left, longest_wait)
+  started = Clock.monotonic()
+  tasks.limit_waits(limit, () => @receive())
+  time_left -= min(Clock.monotonic() - started, limit)
 }
 
 fn Processes.receive(edit self) {
