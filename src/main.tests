@@ -155,6 +155,14 @@ test "a killed node answers for its whole lines, and not for one that the kill c
   })
 }
 
+test "a node that crashes before the end of a line doesn't hide a split brain" {
+  with_tool(() => {
+    crashes = Script { steps: [:stdout(leader.trim())], code: 9 }
+    result = check_nodes([node(answer(0, leader)), crashes])
+    expect result.exit_code == 1 and result.stdout.contains("n0 and n1 were both leader of term 4")
+  })
+}
+
 test "a line may arrive in pieces" {
   with_tool(() => {
     pieces = node([:stdout(`{"type":"do`), :sleep(1s), :stdout("ne\",\"tick\":0}\r\n")] + answer(1))
