@@ -163,6 +163,29 @@ test "a node that crashes before the end of a line doesn't hide a split brain" {
   })
 }
 
+test "however a node's process ends, its last report counts exactly when it's whole" {
+  report = each(copy leader, commit_line("b"))
+  written = each(0..report.size + 1)
+  last_words: List<ScriptStep> = [:stdout(report[..written])]
+
+  // With seed 3, n2 is killed in tick 1. Each ending has the exit code of a run with no violation.
+  (ending, ticks, usual_code) = each(
+    (Script { steps: last_words, code: 9 }, 1, 3),
+    (Script { steps: answer(0) + last_words }, 2, 3),
+    (node(answer(0) + answer_late(1, report[..written])), 3, 0),
+    (Script { steps: answer(0) + [:read_to_end] + last_words }, 1, 0),
+    (node(answer(0) + last_words + [:sleep(1h)]), 1, 0),
+  )
+
+  with_tool(() => {
+    Exec.register_once("node", node(answer(0, leader + commit_line("a")) + answer(1) + answer(2)))
+    Exec.register_once("node", node(answer(0) + answer(1) + answer(2)))
+    Exec.register_once("node", ending)
+    result = run_command("run --seed 3 --nodes 3 --ticks {ticks} node")
+    expect result.exit_code == if written >= report.trim().size { 1 } else { usual_code }
+  })
+}
+
 test "a line may arrive in pieces" {
   with_tool(() => {
     pieces = node([:stdout(`{"type":"do`), :sleep(1s), :stdout("ne\",\"tick\":0}\r\n")] + answer(1))
