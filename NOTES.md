@@ -21,7 +21,8 @@
 - A run stops at its first violation. In one tick, nodes' outputs are taken in the order of their numbers, and a violation is reported ahead of a crash. Once a run has failed, the output that's still unread isn't judged.
 - A node is held to what it reported before a restart, so it can diverge from itself.
 - A kill never discards a leader or commit report that the node had written, even after its `done`, or what it wrote before that report.
-- What a node writes after its last `done` has to follow the protocol too, apart from a last line that has no line ending, which is ignored unless it's whole. Its exit code then doesn't matter.
+- What a node writes after its last `done` has to follow the protocol too. Its exit code then doesn't matter.
+- However a node's process ends, a last line that has no line ending counts if it's whole, and is ignored otherwise.
 - Entries are compared as JSON values, so spacing, the order of members and `1` against `1.0` don't matter. They needn't be ones that a client submitted.
 - A run in which nothing is committed passes, and its line says so.
 - The partition is applied when a message arrives. One that's sent during a partition and arrives after the healing is delivered.

@@ -159,36 +159,25 @@ fn Process.take_bytes(edit self, bytes: [u8], limits: Limits) {
 // follows `done` is left for the next tick, so it doesn't matter how the output was cut into
 // chunks.
 fn Process.read_reply(edit self, edit reply: Reply, tick: Tick) -> Bool {
-  while @next_line() {
-    output = json.decode<Output>(@lines.line()) catch e {
-      reply.trouble = describe_bad_line(@lines.line(), e)
+  while @next_output(edit reply) is some(output) {
+    if output is :done(time) {
+      if time.tick != tick {
+        reply.trouble = "answered tick {tick} with done for tick {time.tick}"
+      }
+
       return true
     }
 
-    match take output {
-      :done(time) => {
-        if time.tick != tick {
-          reply.trouble = "answered tick {tick} with done for tick {time.tick}"
-        }
-
-        return true
-      }
-      other => reply.outputs.push(other)
-    }
+    reply.outputs.push(output)
   }
 
-  reply.trouble = if @wrote_too_much { too_much_output } else { @exit.map(describe_exit) }
+  reply.trouble = reply.trouble else @exit.map(describe_exit)
   reply.trouble is not none
 }
 
 // Adds the lines that a process left unread when it ended. No next tick will take them.
 fn Process.read_late(edit self, edit reply: Reply) {
-  while @next_line() {
-    output = json.decode<Output>(@lines.line()) catch e {
-      reply.trouble = describe_bad_line(@lines.line(), e)
-      return
-    }
-
+  while @next_output(edit reply) is some(output) {
     if output is :done(time) {
       reply.trouble = "wrote an extra done, for tick {time.tick}"
       return
@@ -196,21 +185,30 @@ fn Process.read_late(edit self, edit reply: Reply) {
 
     reply.late.push(output)
   }
+}
+
+// Returns none if no more has come, or if there's trouble, which it puts in `reply`.
+fn Process.next_output(edit self, edit reply: Reply) -> Output? {
+  if @next_line() {
+    return json.decode<Output>(@lines.line()) catch e {
+      reply.trouble = describe_bad_line(@lines.line(), e)
+      return none
+    }
+  }
 
   if @wrote_too_much {
-    reply.trouble = too_much_output
-  } else if @next_line(has_ended: true) {
-    // A kill can cut the last line short, which isn't the node's fault. It counts if it's whole.
-    output = json.decode<Output>(@lines.line()) catch _ { return }
-    if output is not :done(_) { reply.late.push(output) }
+    reply.trouble = "wrote more in one tick than --max-output allows"
+    return none
   }
+
+  // The end of a process can cut its last line short. That line counts if it's whole.
+  if @exit is none or not @next_line(has_ended: true) { return none }
+  json.decode<Output>(@lines.line()) catch _ { return none }
 }
 
 fn Process.next_line(edit self, has_ended: Bool = false) -> Bool {
   @lines.next_from_buffer(edit @unread, has_ended) catch _ { panic("lines have no limit") }
 }
-
-const too_much_output = "wrote more in one tick than --max-output allows"
 
 fn describe_bad_line(line: [u8], cause: json.Error) -> Text {
   "wrote a line that isn't in the protocol ({cause}): {line.utf8_lossy().first_bytes(200)}"
