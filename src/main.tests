@@ -186,6 +186,14 @@ test "however a node's process ends, its last report counts exactly when it's wh
   })
 }
 
+test "a key with half of a surrogate pair is refused" {
+  with_tool(() => {
+    save = `{"type":"save","key":"\ud800","value":1}` + "\n"
+    result = check_nodes([node(answer(0, save) + answer(1))])
+    expect result.exit_code == 3 and result.stdout.contains("has half of a surrogate pair")
+  })
+}
+
 test "a line may arrive in pieces" {
   with_tool(() => {
     pieces = node([:stdout(`{"type":"do`), :sleep(1s), :stdout("ne\",\"tick\":0}\r\n")] + answer(1))
