@@ -1,6 +1,8 @@
 // These run the real main on a simulated machine, with nodes that play scripts.
 import exec { Script, ScriptStep }
+import json
 import server/scenarios { CommandResult, run_command, start_command, wait }
+import ./protocol
 
 with scenarios
 
@@ -191,6 +193,47 @@ test "a key with half of a surrogate pair is refused" {
     save = `{"type":"save","key":"\ud800","value":1}` + "\n"
     result = check_nodes([node(answer(0, save) + answer(1))])
     expect result.exit_code == 3 and result.stdout.contains("has half of a surrogate pair")
+  })
+}
+
+// The parts of a JSON string, as a node may spell them.
+table Piece | spelling: Literal {
+  letter    | "k"
+  accent    | "é"
+  quote     | `\"`
+  backslash | `\\`
+  nul       | `\u0000`
+  newline   | `\n`
+  unknown   | `\ufffd`
+  pair      | `\ud83d\ude00`
+  half      | `\ud83d`
+}
+
+fn spell(pieces: [Piece]) -> Text { "\"{pieces.map(piece => "{piece.spelling}").join("")}\"" }
+
+test "a restarted node gets back just what it saved, unless a key was refused" (
+  saves: List<(List<Piece>, List<Piece>)>,
+) {
+  lines = saves.map(
+    ((key, value)) => "\{\"type\":\"save\",\"key\":{spell(key)},\"value\":{spell(value)}}\n"
+  )
+  members = saves.map(((key, value)) => "{spell(key)}:{spell(value)}")
+
+  with_tool(() => {
+    // With seed 3, n2 is killed in tick 1 and restarts in tick 3.
+    for _ in 0..2 {
+      Exec.register_once("node", node(answer(0) + answer(1) + answer(2) + answer(3)))
+    }
+
+    Exec.register_once("node", node(answer(0, lines.join("")) + answer(1)))
+    Exec.register_once("node", node(answer(3)))
+    result = run_command("run --seed 3 --nodes 3 --ticks 4 node")
+    if result.exit_code == 0 {
+      :init(init) = json.decode<protocol.Input>(Exec.stdin_of(3).lines()[0]) else panic("no init")
+      expect json.normalize(json.encode(init.saved)) == json.normalize("\{{members.join(",")}}")
+    } else {
+      expect result.exit_code == 3 and saves.any(((key, _)) => key.has(:half))
+    }
   })
 }
 
