@@ -24,6 +24,7 @@
 - What a node writes after its last `done` has to follow the protocol too. Its exit code then doesn't matter.
 - However a node's process ends, a last line that has no line ending counts if it's whole, and is ignored otherwise.
 - Entries are compared as JSON values, so spacing, the order of members and `1` against `1.0` don't matter. They needn't be ones that a client submitted.
+- A `save` whose key has half of a surrogate pair breaks the protocol, since the key couldn't be given back as it was. Values, bodies and entries may have one.
 - A run in which nothing is committed passes, and its line says so.
 - The partition is applied when a message arrives. One that's sent during a partition and arrives after the healing is delivered.
 - A delayed message holds up those behind it on its link, and a reordered one is overtaken by them.

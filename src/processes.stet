@@ -190,7 +190,7 @@ fn Process.read_late(edit self, edit reply: Reply) {
 // Returns none if no more has come, or if there's trouble, which it puts in `reply`.
 fn Process.next_output(edit self, edit reply: Reply) -> Output? {
   if @next_line() {
-    return json.decode<Output>(@lines.line()) catch e {
+    return protocol.read_output(@lines.line()) catch e {
       reply.trouble = describe_bad_line(@lines.line(), e)
       return none
     }
@@ -203,7 +203,7 @@ fn Process.next_output(edit self, edit reply: Reply) -> Output? {
 
   // The end of a process can cut its last line short. That line counts if it's whole.
   if @exit is none or not @next_line(has_ended: true) { return none }
-  json.decode<Output>(@lines.line()) catch _ { return none }
+  protocol.read_output(@lines.line()) catch _ { return none }
 }
 
 fn Process.next_line(edit self, has_ended: Bool = false) -> Bool {

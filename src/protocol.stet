@@ -23,6 +23,21 @@ pub data Commit { index: Index, entries: List<RawJson> }
 
 pub Output is Json { tag = :member("type") }
 
+data SpelledKey is Json { key: RawJson }
+
+pub fn read_output(line: [u8]) -> Output {
+  output = json.decode<Output>(line)
+
+  // A half is read as U+FFFD, so the node would get another key back, and two keys could merge.
+  if output is :save(save)
+      and save.key.contains("\u{fffd}")
+      and json.has_lone_surrogate(json.decode<SpelledKey>(line).key.text()) {
+    fail json.Error { path: "key", reason: "has half of a surrogate pair" }
+  }
+
+  output
+}
+
 // The entries in one spelling, so that spacing and the order of an object's members don't count as
 // a divergence.
 pub fn Commit.normalized_entries(self) -> List<Text> {

@@ -1,5 +1,5 @@
 fn entries_of(line: Str) -> List<Text> {
-  :commit(commit) = json.decode<Output>(line) else panic("it isn't a commit")
+  :commit(commit) = read_output(line) else panic("it isn't a commit")
   commit.normalized_entries()
 }
 
@@ -15,7 +15,7 @@ test "inputs are written as README.md shows them" {
 
 test "the type may come last, and a body may be any value" {
   body = each("null", "1e999", `{"a":1,"a":2}`, "[".repeat(500) + "]".repeat(500))
-  output = json.decode<Output>("\{\"body\": {body}, \"to\": 1, \"type\": \"send\"}")
+  output = read_output("\{\"body\": {body}, \"to\": 1, \"type\": \"send\"}")
   expect output is :send(outgoing) and outgoing.to == 1 and outgoing.body.text() == body
 }
 
@@ -53,5 +53,5 @@ test "a line that's malformed or out of range is refused" {
     `{"type":"commit","index":1}`,
   )
 
-  expect json.decode<Output>(line) fails json.Error { .. }
+  expect read_output(line) fails json.Error { .. }
 }
