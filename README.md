@@ -74,7 +74,7 @@ The proofs start from the lines that were read from the nodes in a tick, once th
 
 About the verdict:
 
-- Unless the run has failed, every leader report, commit and message that was read in a tick, or after the last one, is in the run's history.
+- Unless the run has failed, every leader report, commit and message that was read in a tick, or after the last one, is in the run's history. Each has an event of its own, in the order that its node wrote them, and no event is ever removed.
 - A run that hasn't failed has no two reports in its history that conflict: no term has two leaders, and no index has two entries.
 - A run fails for a violation only if two reports in its history show it. For a divergence, no two reports differ at an earlier index.
 - Such a run always has a stretch to print, and putting it into words can't panic. The stretch begins and ends with reports that contradict each other about the failing term or index, and no shorter stretch does.

@@ -60,6 +60,8 @@ pub type Run {
   claim every id: MessageId {
     @relay.dropped.has(id) == traffic.was_dropped(@history.events, id)
   }
+  // Nothing that's on record is ever forgotten.
+  claim every method { (old @history.events).is_prefix_of(@history.events) }
 
 pub fn Run.new(setup: Setup) -> Run uses nothing {
   Run {
@@ -75,18 +77,21 @@ pub fn Run.node_count(self) -> Size { @schedule.setup.node_count }
 
 spec fn Run.is_sound(self) -> Bool { @history.violation is none and @broken is none }
 
-// True if no node was in trouble, and all of their reports and messages are among the events.
-spec fn are_on_record(replies: Map<Node, Reply>, events: [Event]) -> Bool {
-  every node, reply in replies { is_on_record(node, reply, events) }
+// True if no node was in trouble, and all that each wrote is among the events from `since` on.
+spec fn are_on_record(replies: Map<Node, Reply>, events: [Event], since: Int) -> Bool {
+  every node, reply in replies { is_on_record(node, reply, events, since) }
 }
 
-spec fn is_on_record(node: Node, reply: Reply, events: [Event]) -> Bool {
-  reply.trouble is none
-    and every output in reply.outputs + reply.late { is_recorded(node, output, events) }
+spec fn is_on_record(node: Node, reply: Reply, events: [Event], since: Int) -> Bool {
+  reply.trouble is none and any start in since..=events.size {
+    are_recorded(node, reply.outputs + reply.late, events, start)
+  }
 }
 
-spec fn is_recorded(node: Node, output: Output, events: [Event]) -> Bool {
-  output is :save(_) or any event in events { records(event.action, node, output) }
+// Each output has an event of its own, in order, even if it repeats an earlier one.
+spec fn are_recorded(node: Node, outputs: [Output], events: [Event], start: Int) -> Bool {
+  0 <= start <= events.size - outputs.size
+    and every at, output in outputs { records(events[start + at].action, node, output) }
 }
 
 spec fn records(action: Action, node: Node, output: Output) -> Bool {
@@ -98,6 +103,7 @@ spec fn records(action: Action, node: Node, output: Output) -> Bool {
     (:sent(message, _), :send(outgoing)) => message.from == node
       and message.to == outgoing.to
       and if outgoing.body.json() returns body { message.body == body }
+    (:saved(by, key, _) | :save_lost(by, key), :save(save)) => by == node and key == save.key
     else => false
   }
 }
@@ -124,7 +130,8 @@ pub fn Run.failure(self) -> Failure? {
 pub fn Run.play_tick<E>(edit self, exchange: fn(Round) -> Map<Node, Reply> fails E) uses nothing {
   require @failure() is none
   claim if succeeds and @is_sound() {
-    last Run.ask(_, _, _) returned replies and are_on_record(replies, @history.events)
+    last Run.ask(_, _, _) returned replies
+      and are_on_record(replies, @history.events, old @history.events.size)
   }
 
   plan = @schedule.plan(@now)
@@ -220,7 +227,9 @@ fn Run.with_ticks(self, take inputs: List<List<Input>>) -> Map<Node, List<Input>
 // that a run of the same length replays a failure.
 pub fn Run.finish(edit self, replies: Map<Node, Reply>) uses nothing {
   require @failure() is none, @now > 0
-  claim if @is_sound() { are_on_record(replies, @history.events) }
+  claim if @is_sound() {
+    are_on_record(replies, @history.events, old @history.events.size)
+  }
 
   @now -= 1
   @take_replies(replies, none)
@@ -342,12 +351,18 @@ fn Run.submit(edit self, node: Node, edit inputs: [List<Input>]) {
 
 // A violation ends the run at once, but the other nodes are still heard after one has broken.
 fn Run.take_replies(edit self, replies: Map<Node, Reply>, kill: Kill?) {
-  claim if @is_sound() { are_on_record(replies, @history.events) }
+  claim if @is_sound() {
+    are_on_record(replies, @history.events, old @history.events.size)
+  }
 
+  spec earlier = @history.events
   nodes = replies.keys().sorted()
   for at, node in nodes {
+    invariant earlier.is_prefix_of(@history.events)
     invariant if @is_sound() {
-      every heard in nodes[..at] { is_on_record(heard, replies[heard], @history.events) }
+      every heard in nodes[..at] {
+        is_on_record(heard, replies[heard], @history.events, earlier.size)
+      }
     }
 
     kill_point = if kill is some(k) and k.node == node { k.point } else { none }
@@ -359,7 +374,9 @@ fn Run.take_replies(edit self, replies: Map<Node, Reply>, kill: Kill?) {
 fn Run.take_reply(edit self, node: Node, reply: Reply, kill_point: u32?) {
   claim (old @history.events).is_prefix_of(@history.events)
   claim if @is_sound() {
-    (old self).is_sound() and is_on_record(node, reply, @history.events)
+    (old self).is_sound()
+      and reply.trouble is none
+      and are_recorded(node, reply.outputs + reply.late, @history.events, old @history.events.size)
   }
 
   outputs = reply.outputs + reply.late
@@ -372,7 +389,8 @@ fn Run.take_reply(edit self, node: Node, reply: Reply, kill_point: u32?) {
   for at, output in outputs {
     invariant (old @history.events).is_prefix_of(@history.events)
     invariant if @is_sound() { (old self).is_sound() }
-    invariant every taken in outputs[..at] { is_recorded(node, taken, @history.events) }
+    invariant @history.events.size == old @history.events.size + at
+    invariant are_recorded(node, outputs[..at], @history.events, old @history.events.size)
 
     if @protocol_breach(node, output) is some(trouble) { return @blame(node, trouble) }
     @take_output(node, output, was_killed: at >= lived)
@@ -412,7 +430,8 @@ fn Run.protocol_breach(self, node: Node, output: Output) -> Text? {
 
 fn Run.take_output(edit self, node: Node, output: Output, was_killed: Bool = false) {
   claim (old @history.events).is_prefix_of(@history.events)
-  claim is_recorded(node, output, @history.events)
+  claim @history.events.size == old @history.events.size + 1
+  claim records(@history.events[old @history.events.size].action, node, output)
   claim if @is_sound() { (old self).is_sound() }
 
   match output {
