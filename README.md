@@ -82,7 +82,8 @@ About the verdict:
 
 About messages, where partitions, kills and drops are those in the run's history:
 
-- A node is given only messages that were sent to it, with their own sender and body, that come from its own side of the current partition, and that have never been dropped. That covers duplicates too. A node that's down is given none.
+- In each tick, a node is given just the messages that the history has as delivered to it, one for one and in order, with their own sender and body. A node that's down is given none.
+- A message is only delivered if it was sent to that node, comes from its side of the current partition, and has never been dropped. That covers duplicates too.
 - Every message that was sent is still on its way, has been delivered, or is in the history as dropped.
 - The relay holds the very message that it was sent, which falls due at the tick that its fate and any delay on its link give. A duplicated message comes around once more, and no other does.
 - In each tick, every message that's due is given to its node, unless a partition cuts it off or the node is down.
@@ -94,7 +95,7 @@ The proofs don't say that a tick ends, or that it can't panic. The compiler also
 - The handling of processes: that each node's input is written to it, and that all of its output is read and decoded, including what follows a `done` when it's killed or the run ends.
 - How JSON is spelled: that entries count as the same exactly when their values are, and that a body keeps its value.
 - That a run has just the faults that its seed planned, whatever the nodes write, and that a seed repeats a whole run.
-- That the relay is given the current tick, and the fate that's in the history.
+- That the relay is given the current tick, and the fate that's in the history, and that a run delivers a message at no other ticks than those give.
 - That a restarted node gets back what it saved, and that a node is only blamed for what it did.
 - The exit code, the wording of the report, and the log.
 - That each of the sample node's four bugs is caught.

@@ -129,6 +129,8 @@ pub fn Run.failure(self) -> Failure? {
 // Plays one tick. `exchange` carries out the round, and returns the reply of each node in it.
 pub fn Run.play_tick<E>(edit self, exchange: fn(Round) -> Map<Node, Reply> fails E) uses nothing {
   require @failure() is none
+  claim before Run.ask(asking, round, _) { is_right_round(round, old self, asking) }
+  claim Run.ask.calls.size <= 1
   claim if succeeds and @is_sound() {
     last Run.ask(_, _, _) returned replies
       and are_on_record(replies, @history.events, old @history.events.size)
@@ -140,69 +142,66 @@ pub fn Run.play_tick<E>(edit self, exchange: fn(Round) -> Map<Node, Reply> fails
   if @failure() is none { @now += 1 }
 }
 
-// Every round goes to the nodes through here.
+// Every round goes to the nodes through here, so that claims can speak of it.
 fn Run.ask<E>(
   self,
   round: Round,
   exchange: fn(Round) -> Map<Node, Reply> fails E,
 ) -> Map<Node, Reply> {
-  proved require every node, inputs in round.inputs {
-    traffic.may_be_given(@history.events, node, inputs)
-  }
-
   exchange(round)
+}
+
+// True if the nodes that are running are given just the messages that were delivered since `was`,
+// all of those may arrive, and none that's due and has a clear path is missing.
+spec fn is_right_round(round: Round, was: Run, now: Run) -> Bool {
+  (events, since) = (now.history.events, was.history.events.size)
+  traffic.may_all_arrive(events, since)
+    and every node, inputs in round.inputs {
+      not traffic.is_down(events, node)
+        and traffic.hands_over(inputs, traffic.deliveries(events, since, node))
+    }
+    and every _, flight in was.relay.in_flight {
+      if flight.due <= was.now and traffic.has_clear_path(events, flight.message) {
+        round.inputs.has(flight.message.to)
+          and traffic.deliveries(events, since, flight.message.to).has(flight.message)
+      }
+    }
 }
 
 // Injects the tick's faults, and works out all that each node is given.
 fn Run.start_round(edit self, plan: Plan) -> Round {
-  claim every node, inputs in result.inputs { traffic.may_be_given(@history.events, node, inputs) }
-
-  // Each message that's due is settled now, and is given to its node if its path is clear.
+  claim is_right_round(result, old self, self)
   claim every _, flight in @relay.in_flight { flight.due > @now }
-  claim every _, flight in old @relay.in_flight {
-    if flight.due <= @now and traffic.has_clear_path(@history.events, flight.message) {
-      result.inputs.get(flight.message.to) is some(inputs)
-        and traffic.is_given(flight.message, inputs)
-    }
-  }
 
   spec flights = @relay.in_flight
+  spec since = @history.events.size
   if plan.network is some(change) { @change_network(change) }
 
   var inputs = List.filled(@node_count(), List<Input>())
-  for start in plan.starts { inputs[start.node].push(@start(start)) }
-  while @settle_next(edit inputs) {
-    invariant all_may_be_given(@history.events, inputs)
-    invariant none_withheld(flights, self, inputs)
+  for start in plan.starts {
+    invariant since <= @history.events.size and are_right_so_far(inputs, @history.events, since)
+
+    inputs[start.node].push(@start(start))
+  }
+
+  while @settle_next(edit inputs, proof_only(since)) {
+    invariant since <= @history.events.size and are_right_so_far(inputs, @history.events, since)
+    invariant none_withheld(flights, self, inputs.size, since)
   }
 
   for node in plan.submits {
-    invariant none_withheld(flights, self, inputs)
+    invariant since <= @history.events.size and are_right_so_far(inputs, @history.events, since)
+    invariant none_withheld(flights, self, inputs.size, since)
 
     @submit(node, edit inputs)
   }
 
-  round = Round {
+  Round {
     tick: @now,
     starts: plan.starts.map(start => start.node),
     inputs: @with_ticks(inputs),
     kill: plan.kill?.node,
   }
-
-  prove every node, received in round.inputs {
-    traffic.may_be_given(@history.events, node, received)
-  }
-
-  prove every _, flight in flights {
-    if flight.due <= @now and traffic.has_clear_path(@history.events, flight.message) {
-      round.inputs.get(flight.message.to) is some(received)
-        and traffic.is_given(flight.message, received)
-    }
-  } by {
-    prove not @down.has(flight.message.to)
-  }
-
-  round
 }
 
 // The inputs of each node that's running, with the tick that ends them.
@@ -260,21 +259,17 @@ fn Run.start(edit self, start: schedule.Start) -> Input {
 }
 
 // Delivers or drops the next message that's due. Returns false if there's none.
-fn Run.settle_next(edit self, edit inputs: [List<Input>]) -> Bool {
-  proved require all_may_be_given(@history.events, inputs)
-  claim all_may_be_given(@history.events, inputs)
+fn Run.settle_next(edit self, edit inputs: [List<Input>], since: ProofOnly<Size>) -> Bool {
+  proved require since <= @history.events.size and are_right_so_far(inputs, @history.events, since)
+  claim are_right_so_far(inputs, @history.events, since)
   claim result or every _, flight in @relay.in_flight { flight.due > @now }
-  claim keeps_paths(old self, self) and keeps_inputs(old inputs, inputs)
-  claim every id, flight in old @relay.in_flight {
-    if traffic.has_clear_path(@history.events, flight.message) {
-      @relay.in_flight.get(id) == flight
-        or (flight.message.to < inputs.size
-          and traffic.is_given(flight.message, inputs[flight.message.to]))
+  claim every flights: Map<MessageId, Flight> {
+    if none_withheld(flights, old self, inputs.size, since) {
+      none_withheld(flights, self, inputs.size, since)
     }
   }
 
   spec earlier = @history.events
-  spec given = inputs
   arrival = @relay.next_arrival(@now, @partition, @down) else return false
 
   // The proof that every flight is on record takes a long search without this.
@@ -284,65 +279,39 @@ fn Run.settle_next(edit self, edit inputs: [List<Input>]) -> Bool {
       body = RawJson.read_json(message.body) else panic("a body was JSON when it was sent")
       inputs[message.to].push(:message(Incoming { from: message.from, body }))
       @history.record(@now, :delivered(message))
-      prove traffic.may_arrive(earlier, message.to, message)
-      prove traffic.may_arrive(@history.events, message.to, message)
-      prove every node, received in given {
-        traffic.may_be_given(@history.events, node, received)
-      } by {
-        traffic.still_may_be_given(earlier, @history.events[earlier.size], node, received)
-      }
-
-      prove traffic.may_be_given(@history.events, message.to, inputs[message.to])
     }
     :dropped(message, reason) => {
       @history.record(@now, :dropped(message, reason))
       prove not traffic.has_clear_path(earlier, message)
-      prove every node, received in given {
-        traffic.may_be_given(@history.events, node, received)
-      } by {
-        traffic.still_may_be_given(earlier, @history.events[earlier.size], node, received)
-      }
     }
   }
 
   true
 }
 
-// True if each of these flights whose path is clear is still on its way, or is among the inputs.
-spec fn none_withheld(flights: Map<MessageId, Flight>, run: Run, inputs: [List<Input>]) -> Bool {
+spec fn are_right_so_far(inputs: [List<Input>], events: [Event], since: Size) -> Bool {
+  traffic.may_all_arrive(events, since) and every node, received in inputs {
+    traffic.hands_over(received, traffic.deliveries(events, since, node))
+  }
+}
+
+// True if each of these flights whose path is clear is still on its way, or has been delivered.
+spec fn none_withheld(
+  flights: Map<MessageId, Flight>,
+  run: Run,
+  node_count: Size,
+  since: Size,
+) -> Bool {
   every id, flight in flights {
     if traffic.has_clear_path(run.history.events, flight.message) {
       run.relay.in_flight.get(id) == flight
-        or (flight.message.to < inputs.size
-          and traffic.is_given(flight.message, inputs[flight.message.to]))
+        or (flight.message.to < node_count
+          and traffic.deliveries(run.history.events, since, flight.message.to).has(flight.message))
     }
   }
-}
-
-spec fn keeps_paths(was: Run, now: Run) -> Bool {
-  every message: Message {
-    traffic.has_clear_path(was.history.events, message)
-      == traffic.has_clear_path(now.history.events, message)
-  }
-}
-
-spec fn keeps_inputs(was: [List<Input>], now: [List<Input>]) -> Bool {
-  was.size == now.size and every node in 0..was.size {
-    every message: Message {
-      if traffic.is_given(message, was[node]) { traffic.is_given(message, now[node]) }
-    }
-  }
-}
-
-spec fn all_may_be_given(events: [Event], inputs: [List<Input>]) -> Bool {
-  every node, received in inputs { traffic.may_be_given(events, node, received) }
 }
 
 fn Run.submit(edit self, node: Node, edit inputs: [List<Input>]) {
-  proved require all_may_be_given(@history.events, inputs)
-  claim all_may_be_given(@history.events, inputs)
-  claim keeps_paths(old self, self) and keeps_inputs(old inputs, inputs)
-
   @submitted_count += 1
   entry = "e{@submitted_count}"
   @history.record(@now, :submitted(node, entry))

@@ -55,48 +55,38 @@ spec fn drops(action: Action, id: MessageId) -> Bool {
 }
 
 // True if this input hands over this message, with its sender and its body.
-pub spec fn carries(input: Input, message: Message) -> Bool {
+spec fn carries(input: Input, message: Message) -> Bool {
   input is :message(incoming)
     and incoming.from == message.from
     and if RawJson.read_json(message.body) returns body { body == incoming.body }
 }
 
-pub spec fn is_given(message: Message, inputs: [Input]) -> Bool {
-  any input in inputs { carries(input, message) }
-}
-
-// True if the message was sent to this node from its own side of the current partition, and has
-// never been dropped.
-pub spec fn may_arrive(events: [Event], node: Node, message: Message) -> Bool {
-  message.to == node
-    and was_sent(events, message)
-    and not was_dropped(events, message.id)
-    and has_clear_path(events, message)
-}
-
-// True if each message among a node's inputs is on record as delivered, and may arrive.
-pub spec fn may_be_given(events: [Event], node: Node, inputs: [Input]) -> Bool {
-  every input in inputs {
-    if input is :message(_) {
-      any event in events {
-        event.action is :delivered(message)
-          and carries(input, message)
-          and may_arrive(events, node, message)
-      }
-    }
+// The messages that are delivered to a node by the events from `since` on, in order.
+pub spec fn deliveries(events: [Event], since: Size, node: Node) -> [Message] {
+  if events.size <= since { return [] }
+  earlier = deliveries(events[..events.size - 1], since, node)
+  if events[events.size - 1].action is :delivered(message) and message.to == node {
+    earlier + [message]
+  } else {
+    earlier
   }
 }
 
-// Settling a message takes nothing back from the nodes, since a drop is only ever of a message
-// whose path is blocked.
-pub proof fn still_may_be_given(events: [Event], next: Event, node: Node, inputs: [Input]) {
-  require may_be_given(events, node, inputs)
-  require next.action is :delivered(_) | :dropped(_, _)
-  require if next.action is :dropped(dropped, _) {
-    not has_clear_path(events, dropped) and every event in events {
-      if event.action is :sent(sent, _) and sent.id == dropped.id { sent == dropped }
+// True if the messages among the inputs are these and no others. They're matched one for one, since
+// a message that was dropped may look just like one that wasn't.
+pub spec fn hands_over(inputs: [Input], messages: [Message]) -> Bool {
+  given = inputs.filter(input => input is :message(_))
+  given.size == messages.size and every at, message in messages { carries(given[at], message) }
+}
+
+// True if each message that's delivered from `since` on was sent from its receiver's side of the
+// current partition, and has never been dropped.
+pub spec fn may_all_arrive(events: [Event], since: Size) -> Bool {
+  every at in since..events.size {
+    if events[at].action is :delivered(message) {
+      was_sent(events, message)
+        and not was_dropped(events, message.id)
+        and has_clear_path(events, message)
     }
   }
-
-  claim may_be_given(events + [next], node, inputs)
 }
