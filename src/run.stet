@@ -324,13 +324,11 @@ fn Run.take_replies(edit self, replies: Map<Node, Reply>, kill: Kill?) {
     are_on_record(replies, @history.events, old @history.events.size)
   }
 
-  spec earlier = @history.events
   nodes = replies.keys().sorted()
   for at, node in nodes {
-    invariant earlier.is_prefix_of(@history.events)
     invariant if @is_sound() {
       every heard in nodes[..at] {
-        is_on_record(heard, replies[heard], @history.events, earlier.size)
+        is_on_record(heard, replies[heard], @history.events, old @history.events.size)
       }
     }
 
