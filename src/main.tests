@@ -192,7 +192,8 @@ test "a key with half of a surrogate pair is refused" {
   with_tool(() => {
     save = `{"type":"save","key":"\ud800","value":1}` + "\n"
     result = check_nodes([node(answer(0, save) + answer(1))])
-    expect result.exit_code == 3 and result.stdout.contains("has half of a surrogate pair")
+    expect result.exit_code == 3
+      and result.stdout.contains("(its key has half of a surrogate pair)")
   })
 }
 

@@ -32,7 +32,7 @@ pub fn read_output(line: [u8]) -> Output {
   if output is :save(save)
       and save.key.contains("\u{fffd}")
       and json.has_lone_surrogate(json.decode<SpelledKey>(line).key.text()) {
-    fail json.Error { path: "key", reason: "has half of a surrogate pair" }
+    fail json.Error { path: "", reason: "its key has half of a surrogate pair" }
   }
 
   output
