@@ -6,7 +6,9 @@
 - **Does the printed fault schedule list each message's fault?** It lists every partition, heal, kill and restart, and gives the rates for messages, since those faults run into thousands. `--log faults` lists each one.
 - **May a node skip indexes, as after it installs a snapshot?** The spec compares committed prefixes, so no: a gap breaks the protocol.
 - **Should a node's time and output be limited?** The spec gives no limits, but a node that's stuck in a loop would hang the checker or use up its memory. So there are two, and options raise them.
-- **When has a node made its last report?** The spec doesn't say. At the end of a run its input is closed, and it has one second to exit. A kill gives no such warning. Either way, a run only passes once all that the node wrote before its process ended has been judged.
+- **When has a node made its last report?** The spec doesn't say. At the end of a run its input is closed, and it has one second to exit. A run only passes once all that the node wrote by then has been judged, but it does pass if a second leader would have spoken later. The node could have all of `--timeout`, which would add that much to every run of a node that ignores the end of its input.
+- **Should a kill wait for what a node writes after its `done`?** It doesn't, since a crash gives no warning. So a report that follows a `done` races with a kill in that tick, and one seed can both pass and fail. A node could be given the end of its input first, but it could then shut down cleanly and hide a lost write. Or such lines could be forbidden.
+- **May a node print other text as it exits?** Not on stdout: a "bye" there ends the run with exit code 3. Ignoring such lines would also ignore a last report that's misspelled.
 
 ## Rules that must always hold
 1. If two nodes report themselves leader of one term, the run fails. If they don't, nobody is accused of it.

@@ -96,7 +96,8 @@ The proofs don't say that a tick ends, or that it can't panic. The compiler also
 - How JSON is spelled: that entries count as the same exactly when their values are, and that a body keeps its value.
 - That a run has just the faults that its seed planned, whatever the nodes write, and that a seed repeats a whole run.
 - That the relay is given the current tick, and the fate that's in the history, and that a run delivers a message at no other ticks than those give.
-- That a restarted node gets back what it saved, and that a node is only blamed for what it did.
+- That the options printed with a failure replay it.
+- That a restarted node gets back what it saved, and that a node is only blamed for what it did, even if the checker is suspended.
 - The exit code, the wording of the report, and the log.
 - That each of the sample node's four bugs is caught.
 
