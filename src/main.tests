@@ -357,7 +357,7 @@ test "the options that are printed replay a failure, whatever the run was given"
 }
 
 test "wherever the checker is suspended, the run ends as it would have" {
-  set_time_limit(120s)
+  run_as_written()  // The other tests here try damaged arguments, and far more cheaply.
   (steps, outcome) = each(
     (answer(0) + answer(1), "seed 1: ok"),
     (answer(0), "seed 1: FAILED at tick 1: n0 didn't finish the tick within 10s"),
