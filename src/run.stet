@@ -5,7 +5,7 @@ import ./history { Action, Event, History }
 import ./monitor { Node, Violation }
 import ./protocol { Incoming, Init, Input, Outgoing, Output, Submit, Time }
 import ./relay { Fate, Flight, Message, MessageId, Partition, Relay, Tick }
-import ./schedule { Kill, Plan, Schedule, Setup }
+import ./schedule { Kill, Agenda, Schedule, Setup }
 import ./traffic
 
 // What to do with the nodes in one tick, in the order of the last three fields.
@@ -136,9 +136,9 @@ pub fn Run.play_tick<E>(edit self, exchange: fn(Round) -> Map<Node, Reply> fails
       and are_on_record(replies, @history.events, old @history.events.size)
   }
 
-  plan = @schedule.plan(@now)
-  round = @start_round(plan)
-  @take_replies(@ask(round, exchange), plan.kill)
+  agenda = @schedule.agenda(@now)
+  round = @start_round(agenda)
+  @take_replies(@ask(round, exchange), agenda.kill)
   if @failure() is none { @now += 1 }
 }
 
@@ -169,16 +169,16 @@ spec fn is_right_round(round: Round, was: Run, now: Run) -> Bool {
 }
 
 // Injects the tick's faults, and works out all that each node is given.
-fn Run.start_round(edit self, plan: Plan) -> Round {
+fn Run.start_round(edit self, agenda: Agenda) -> Round {
   claim is_right_round(result, old self, self)
   claim every _, flight in @relay.in_flight { flight.due > @now }
 
   spec flights = @relay.in_flight
   spec since = @history.events.size
-  if plan.network is some(change) { @change_network(change) }
+  if agenda.network is some(change) { @change_network(change) }
 
   var inputs = List.filled(@node_count(), List<Input>())
-  for start in plan.starts {
+  for start in agenda.starts {
     invariant since <= @history.events.size and are_right_so_far(inputs, @history.events, since)
 
     inputs[start.node].push(@start(start))
@@ -189,7 +189,7 @@ fn Run.start_round(edit self, plan: Plan) -> Round {
     invariant none_withheld(flights, self, inputs.size, since)
   }
 
-  for node in plan.submits {
+  for node in agenda.submits {
     invariant since <= @history.events.size and are_right_so_far(inputs, @history.events, since)
     invariant none_withheld(flights, self, inputs.size, since)
 
@@ -198,9 +198,9 @@ fn Run.start_round(edit self, plan: Plan) -> Round {
 
   Round {
     tick: @now,
-    starts: plan.starts.map(start => start.node),
+    starts: agenda.starts.map(start => start.node),
     inputs: @with_ticks(inputs),
-    kill: plan.kill?.node,
+    kill: agenda.kill?.node,
   }
 }
 

@@ -130,17 +130,17 @@ test "the order that replies come in makes no difference" (seed: u64) {
 fn planned(setup: Setup) -> List<Event> {
   var schedule = Schedule.new(setup), events = List<Event>()
   for tick in 0..60 {
-    plan = schedule.plan(tick)
+    agenda = schedule.agenda(tick)
     var actions = List<Action>()
-    if plan.network is some(change) {
+    if agenda.network is some(change) {
       actions.push(if change is :partition(partition) { :partitioned(partition) } else { :healed })
     }
 
     if tick > 0 {
-      actions.append(plan.starts.map(start => Action.restarted(start.node)))
+      actions.append(agenda.starts.map(start => Action.restarted(start.node)))
     }
 
-    if plan.kill is some(kill) { actions.push(:killed(kill.node)) }
+    if agenda.kill is some(kill) { actions.push(:killed(kill.node)) }
     events.append(actions.map(action => Event { tick, action }))
   }
 

@@ -30,7 +30,7 @@ pub type NetworkChange = partition(Partition) | heal
 pub data Kill { node: Node, point: u32 }
 
 // What happens in one tick, in the order of these fields.
-pub data Plan {
+pub data Agenda {
   network: NetworkChange? = none,
   starts: List<Start> = [],
   submits: List<Node> = [],
@@ -93,18 +93,18 @@ fn pick(edit rng: random.Rng, choices: [Size]) -> Size { choices[rng.below(choic
 pub fn Setup.allows(self, kind: FaultKind) -> Bool { not @without.has(kind) }
 
 // Call this once for each tick, counting from 0.
-pub fn Schedule.plan(edit self, now: Tick) -> Plan uses nothing {
-  var plan = Plan { network: @network_change() }
+pub fn Schedule.agenda(edit self, now: Tick) -> Agenda uses nothing {
+  var agenda = Agenda { network: @network_change() }
   for node, start_tick in @start_ticks {
     if start_tick == now {
-      plan.starts.push(Start { node, seed: u32.wrap(@node_seeds.next()) })
+      agenda.starts.push(Start { node, seed: u32.wrap(@node_seeds.next()) })
     }
 
-    if @clients.below(submit_gap) == 0 and start_tick <= now { plan.submits.push(node) }
+    if @clients.below(submit_gap) == 0 and start_tick <= now { agenda.submits.push(node) }
   }
 
-  plan.kill = @kill(now)
-  plan
+  agenda.kill = @kill(now)
+  agenda
 }
 
 fn Schedule.network_change(edit self) -> NetworkChange? {

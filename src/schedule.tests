@@ -1,8 +1,8 @@
 type FewNodes = Size where 1 <= it <= 7
 
-fn plans(setup: Setup, ticks: Size) -> List<Plan> {
+fn agendas(setup: Setup, ticks: Size) -> List<Agenda> {
   var schedule = Schedule.new(setup)
-  List.filled_by(ticks, now => schedule.plan(now))
+  List.filled_by(ticks, now => schedule.agenda(now))
 }
 
 fn fates(setup: Setup, count: Size) -> List<Fate> {
@@ -12,9 +12,9 @@ fn fates(setup: Setup, count: Size) -> List<Fate> {
 
 fn kinds_in(setup: Setup) -> Set<FaultKind> {
   var kinds = Set<FaultKind>()
-  for plan in plans(setup, 3000) {
-    if plan.network is not none { kinds.add(:partition) }
-    if plan.kill is not none { kinds.add(:kill) }
+  for agenda in agendas(setup, 3000) {
+    if agenda.network is not none { kinds.add(:partition) }
+    if agenda.kill is not none { kinds.add(:kill) }
   }
 
   for fate in fates(setup, 3000) {
@@ -34,15 +34,15 @@ test "traffic moves neither the plans nor another link's fates" (seed: u64) {
   setup = Setup { seed, node_count: 3 }
   var busy = Schedule.new(setup)
   quiet_fates = fates(setup, 200)
-  for now, plan in plans(setup, 200) {
+  for now, agenda in agendas(setup, 200) {
     _ = busy.fate(1, 0)
-    expect busy.fate(0, 1) == quiet_fates[now] and busy.plan(now) == plan
+    expect busy.fate(0, 1) == quiet_fates[now] and busy.agenda(now) == agenda
   }
 }
 
 test "another seed gives another schedule" {
   (one, two) = (Setup { seed: 1, node_count: 5 }, Setup { seed: 2, node_count: 5 })
-  expect plans(one, 500) != plans(two, 500) and fates(one, 500) != fates(two, 500)
+  expect agendas(one, 500) != agendas(two, 500) and fates(one, 500) != fates(two, 500)
 }
 
 test "every kind of fault happens, unless it's left out" {
@@ -56,11 +56,11 @@ test "only a running node is killed or asked, and only a stopped one is started"
   node_count: FewNodes,
 ) {
   var running = Set<Node>()
-  for now, plan in plans(Setup { seed, node_count }, 300) {
-    for start in plan.starts { expect running.add(start.node) }
+  for now, agenda in agendas(Setup { seed, node_count }, 300) {
+    for start in agenda.starts { expect running.add(start.node) }
     expect now > 0 or running.size == node_count
-    expect plan.submits.all(node => running.has(node))
-    if plan.kill is some(kill) { expect running.swap_remove(kill.node) }
+    expect agenda.submits.all(node => running.has(node))
+    if agenda.kill is some(kill) { expect running.swap_remove(kill.node) }
   }
 }
 
@@ -69,8 +69,8 @@ test "a partition separates some nodes, and only a partition is healed" (
   node_count: FewNodes,
 ) {
   var is_partitioned = false
-  for plan in plans(Setup { seed, node_count }, 300) {
-    match plan.network else continue {
+  for agenda in agendas(Setup { seed, node_count }, 300) {
+    match agenda.network else continue {
       :partition(partition) => {
         expect partition.sides.size == node_count and Set.of(partition.sides).size >= 2
         is_partitioned = true
