@@ -58,7 +58,7 @@ pub fn Processes.exchange(edit self, round: Round) -> Map<Node, Reply> {
   }
 
   var replies = @collect_replies(round.inputs.keys(), round.tick)
-  if round.kill is some(node) { @kill(node, edit replies[node]) }
+  for node in round.kills { @kill(node, edit replies[node]) }
   replies
 }
 

@@ -5,11 +5,11 @@ import ./history { Action, Event, History }
 import ./monitor { Node, Violation }
 import ./protocol { Incoming, Init, Input, Outgoing, Output, Submit, Time }
 import ./relay { Fate, Flight, Message, MessageId, Partition, Relay, Tick }
-import ./schedule { Kill, Agenda, Schedule, Setup }
+import ./schedule { Agenda, KillPoint, Request, Schedule, Setup }
 import ./traffic
 
 // What to do with the nodes in one tick, in the order of the last three fields.
-pub data Round { tick: Tick, starts: List<Node>, inputs: Map<Node, List<Input>>, kill: Node? }
+pub data Round { tick: Tick, starts: List<Node>, inputs: Map<Node, List<Input>>, kills: List<Node> }
 
 // What a node wrote in one tick.
 pub data Reply {
@@ -26,7 +26,6 @@ pub type Run {
   pub readonly history: History,
   // The next tick to play, or the one that failed.
   pub readonly now: Tick = 0,
-  pub readonly submitted_count: Size = 0,
   // The first node that crashed, hung or broke the protocol, and what it did.
   broken: (Node, Text)? = none,
   partition: Partition,
@@ -138,7 +137,7 @@ pub fn Run.play_tick<E>(edit self, exchange: fn(Round) -> Map<Node, Reply> fails
 
   agenda = @schedule.agenda(@now)
   round = @start_round(agenda)
-  @take_replies(@ask(round, exchange), agenda.kill)
+  @take_replies(@ask(round, exchange), agenda.kills)
   if @failure() is none { @now += 1 }
 }
 
@@ -189,18 +188,18 @@ fn Run.start_round(edit self, agenda: Agenda) -> Round {
     invariant none_withheld(flights, self, inputs.size, since)
   }
 
-  for node in agenda.submits {
+  for request in agenda.submits {
     invariant since <= @history.events.size and are_right_so_far(inputs, @history.events, since)
     invariant none_withheld(flights, self, inputs.size, since)
 
-    @submit(node, edit inputs)
+    @submit(request, edit inputs)
   }
 
   Round {
     tick: @now,
     starts: agenda.starts.map(start => start.node),
     inputs: @with_ticks(inputs),
-    kill: agenda.kill?.node,
+    kills: agenda.kills.keys(),
   }
 }
 
@@ -231,7 +230,7 @@ pub fn Run.finish(edit self, replies: Map<Node, Reply>) uses nothing {
   }
 
   @now -= 1
-  @take_replies(replies, none)
+  @take_replies(replies, Map())
   if @failure() is none { @now += 1 }
 }
 
@@ -311,15 +310,14 @@ spec fn none_withheld(
   }
 }
 
-fn Run.submit(edit self, node: Node, edit inputs: [List<Input>]) {
-  @submitted_count += 1
-  entry = "e{@submitted_count}"
+fn Run.submit(edit self, request: Request, edit inputs: [List<Input>]) {
+  Request { node, entry } = request
   @history.record(@now, :submitted(node, entry))
   inputs[node].push(:submit(Submit { entry }))
 }
 
 // A violation ends the run at once, but the other nodes are still heard after one has broken.
-fn Run.take_replies(edit self, replies: Map<Node, Reply>, kill: Kill?) {
+fn Run.take_replies(edit self, replies: Map<Node, Reply>, kills: Map<Node, KillPoint>) {
   claim if @is_sound() {
     are_on_record(replies, @history.events, old @history.events.size)
   }
@@ -332,13 +330,12 @@ fn Run.take_replies(edit self, replies: Map<Node, Reply>, kill: Kill?) {
       }
     }
 
-    kill_point = if kill is some(k) and k.node == node { k.point } else { none }
-    @take_reply(node, replies[node], kill_point)
+    @take_reply(node, replies[node], kills.get(node))
     if @history.violation is not none { return }
   }
 }
 
-fn Run.take_reply(edit self, node: Node, reply: Reply, kill_point: u32?) {
+fn Run.take_reply(edit self, node: Node, reply: Reply, kill_point: KillPoint?) {
   claim (old @history.events).is_prefix_of(@history.events)
   claim if @is_sound() {
     (old self).is_sound()
@@ -374,15 +371,24 @@ fn Run.take_reply(edit self, node: Node, reply: Reply, kill_point: u32?) {
 // How many of its outputs a node got out before it was killed. Losing the rest catches a node that
 // answers before it saves. A kill never comes before a report, so that every report is judged.
 // Only the first `on_time` outputs are drawn from, since how many follow depends on real time.
-fn count_before_kill(outputs: [Output], on_time: Size, point: u32) -> Size {
+fn count_before_kill(outputs: [Output], on_time: Size, point: KillPoint) -> Size {
   require on_time <= outputs.size
   claim result <= outputs.size
   claim every output in outputs[result..] { output is not :leader(_) | :commit(_) }
 
+  // A kill after a number of lines lets out just those, unless it takes more to keep a report.
+  claim if point is :after(count) {
+    result == min(count, outputs.size)
+      or (result > count and outputs[result - 1] is :leader(_) | :commit(_))
+  }
+
   last_report = outputs.find_last_where(output => output is :leader(_) | :commit(_))
   earliest = if last_report is some(at) { at + 1 } else { 0 }
-  if earliest > on_time { return earliest }
-  earliest + Int(point) % (on_time - earliest + 1)
+  match point {
+    :after(count) => max(earliest, min(count, outputs.size))
+    :drawn(_) if earliest > on_time => earliest
+    :drawn(number) => earliest + Int(number) % (on_time - earliest + 1)
+  }
 }
 
 fn Run.protocol_breach(self, node: Node, output: Output) -> Text? {

@@ -57,13 +57,23 @@ test "a crash doesn't hide a violation in the same tick" {
 
 test "a kill can come anywhere after the last report" {
   outputs = [sent(0, "a"), led(1), sent(0, "b"), sent(0, "c")]
-  expect List.filled_by(4, point => count_before_kill(outputs, 4, u32(point))) == [2, 3, 4, 2]
+  expect List.filled_by(4, point => count_before_kill(outputs, 4, :drawn(u32(point))))
+    == [2, 3, 4, 2]
 }
 
-test "what follows a done moves a kill only if it has a report" (point: u32) {
+test "what follows a done moves a kill only if it has a report" (number: u32) {
+  point = KillPoint.drawn(number)
   outputs = [sent(0, "a"), sent(0, "b"), sent(0, "c"), led(1), sent(0, "d")]
   expect count_before_kill(outputs[..3], 2, point) == count_before_kill(outputs[..2], 2, point)
   expect count_before_kill(outputs, 2, point) == 4
+}
+
+test "a kill after a number of lines lets those out, or more to keep a report" {
+  outputs = [sent(0, "a"), led(1), sent(0, "b"), sent(0, "c")]
+  on_time = each(0..=4)
+  expect List.filled_by(6, count => count_before_kill(outputs, on_time, :after(count)))
+    == [2, 2, 2, 3, 4, 4]
+  expect count_before_kill(outputs[2..], 2, :after(0)) == 0
 }
 
 // Each node writes to every node in every tick, and then saves the tick. A body names its sender,
@@ -140,7 +150,7 @@ fn planned(setup: Setup) -> List<Event> {
       actions.append(agenda.starts.map(start => Action.restarted(start.node)))
     }
 
-    if agenda.kill is some(kill) { actions.push(:killed(kill.node)) }
+    for node, _ in agenda.kills { actions.push(:killed(node)) }
     events.append(actions.map(action => Event { tick, action }))
   }
 

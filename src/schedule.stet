@@ -26,19 +26,23 @@ pub data Rates {
 
 pub type NetworkChange = partition(Partition) | heal
 
-// A kill strikes partway through a node's output for the tick, and `point` chooses where.
-pub data Kill { node: Node, point: u32 }
+// Where a kill strikes in a node's output for the tick.
+pub type KillPoint =
+  | drawn(u32)   // This random number chooses.
+  | after(Size)  // This many lines get out.
 
 // What happens in one tick, in the order of these fields.
 pub data Agenda {
   network: NetworkChange? = none,
   starts: List<Start> = [],
-  submits: List<Node> = [],
-  kill: Kill? = none,
+  submits: List<Request> = [],
+  kills: Map<Node, KillPoint> = Map(),
 }
 
 // `seed` is for the node's own random choices, and is new at each start.
 pub data Start { node: Node, seed: u32 }
+
+pub data Request { node: Node, entry: Text }
 
 // Each running node is offered an entry in one tick out of this many.
 const submit_gap = 8
@@ -59,6 +63,7 @@ pub type Schedule {
   clients: random.Rng,
   links: Map<(Node, Node), random.Rng> = Map(),
   is_partitioned: Bool = false,
+  request_count: Size = 0,
   // When each node last started, or will start if it's down.
   start_ticks: List<Tick>,
 }
@@ -100,10 +105,13 @@ pub fn Schedule.agenda(edit self, now: Tick) -> Agenda uses nothing {
       agenda.starts.push(Start { node, seed: u32.wrap(@node_seeds.next()) })
     }
 
-    if @clients.below(submit_gap) == 0 and start_tick <= now { agenda.submits.push(node) }
+    if @clients.below(submit_gap) == 0 and start_tick <= now {
+      @request_count += 1
+      agenda.submits.push(Request { node, entry: "e{@request_count}" })
+    }
   }
 
-  agenda.kill = @kill(now)
+  if @kill(now) is some((node, point)) { agenda.kills[node] = point }
   agenda
 }
 
@@ -129,7 +137,7 @@ fn draw_partition(edit rng: random.Rng, node_count: NodeCount) -> Partition {
   Partition { sides }
 }
 
-fn Schedule.kill(edit self, now: Tick) -> Kill? {
+fn Schedule.kill(edit self, now: Tick) -> (Node, KillPoint)? {
   if not @setup.allows(:kill) or @kills.below(@rates.kill_gap) != 0 { return none }
   node = @kills.below(@setup.node_count)
   if @start_ticks[node] > now { return none }
@@ -137,7 +145,7 @@ fn Schedule.kill(edit self, now: Tick) -> Kill? {
   // A quick restart finds what a node forgot while the same election is still going on.
   longest = if @kills.below(2) == 0 { 2 } else { 2 * @rates.kill_gap }
   @start_ticks[node] = now + @kills.between(1, longest)
-  Kill { node, point: u32.wrap(@kills.next()) }
+  (node, :drawn(u32.wrap(@kills.next())))
 }
 
 // The fate of the next message on a link. It doesn't depend on the traffic on other links.

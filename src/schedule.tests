@@ -14,7 +14,7 @@ fn kinds_in(setup: Setup) -> Set<FaultKind> {
   var kinds = Set<FaultKind>()
   for agenda in agendas(setup, 3000) {
     if agenda.network is not none { kinds.add(:partition) }
-    if agenda.kill is not none { kinds.add(:kill) }
+    if not agenda.kills.is_empty() { kinds.add(:kill) }
   }
 
   for fate in fates(setup, 3000) {
@@ -59,8 +59,8 @@ test "only a running node is killed or asked, and only a stopped one is started"
   for now, agenda in agendas(Setup { seed, node_count }, 300) {
     for start in agenda.starts { expect running.add(start.node) }
     expect now > 0 or running.size == node_count
-    expect agenda.submits.all(node => running.has(node))
-    if agenda.kill is some(kill) { expect running.swap_remove(kill.node) }
+    expect agenda.submits.all(request => running.has(request.node))
+    for node, _ in agenda.kills { expect running.swap_remove(node) }
   }
 }
 
