@@ -1,0 +1,184 @@
+// A run's faults and client requests, written out in a file. README.md describes the format.
+import ./monitor { Node }
+import ./relay { Fate, Partition, Tick }
+import ./schedule { NetworkChange, Request, Start }
+
+// There's a seed for each node's first start.
+pub data Plan { seeds: List<u32>, ticks: Int, steps: List<Step> }
+
+// `text` is the step's own words, so that it can be printed unchanged.
+pub data Step { tick: Tick, directive: Directive, text: Text }
+
+pub type Directive =
+  | network(NetworkChange)
+  | restart(Start)
+  | submit(Request)
+  | kill(Node, line_count: Size)
+  | fault(Pick, Fate)
+
+// One of a tick's messages. Those on each link are numbered from 1.
+pub data Pick { from: Node, to: Node, number: Size }
+
+pub data Refusal { line: Size, problem: Problem }
+
+pub table Problem   | message: LogLine {
+  bad_seeds         | "expected `seeds`, and a number from 0 to 4294967295 for each node"
+  bad_ticks         | "expected `ticks`, and a number of at least 1"
+  unknown_step      | "expected a tick, and then a step with the words that it takes"
+  bad_number        | "expected a whole number"
+  number_too_large  | "a number is too large"
+  zero              | "a message's number and a lag have to be at least 1"
+  bad_entry         | "an entry has only letters and digits"
+  unknown_node      | "there's no such node"
+  tick_outside_run  | "the tick is outside the run"
+  tick_out_of_order | "the tick is below the previous step's"
+  bad_partition     | "a partition has to name each node once, across two or more sides"
+  second_change     | "the network already changes in this tick"
+  second_fault      | "this message already has a fault"
+  second_kill       | "this node is already killed in this tick"
+  second_restart    | "this node is already restarted in this tick"
+}
+
+// Fails with a Refusal for the first line that's wrong.
+pub fn read(text: Str) -> Plan {
+  var reader = Reader {}
+  lines = text.lines()
+  for at, line in lines {
+    words = line.words().list()
+    if words.is_empty() or words[0].starts_with("#") { continue }
+    reader.take_line(words) catch problem { fail Refusal { line: at + 1, problem } }
+  }
+
+  seeds = reader.seeds else fail Refusal { line: lines.size + 1, problem: :bad_seeds }
+  ticks = reader.ticks else fail Refusal { line: lines.size + 1, problem: :bad_ticks }
+  Plan { seeds, ticks, steps: reader.steps }
+}
+
+pub fn Plan.text(self) -> Text {
+  var text = "seeds {@seeds.map(seed => "{seed}").join(" ")}\nticks {@ticks}\n"
+  for step in @steps { text.add("{step.text}\n") }
+  text
+}
+
+// What a tick can only have one step for.
+type Slot = network | restart(Node) | kill(Node) | message(Pick)
+
+type Reader {
+  seeds: List<u32>? = none,
+  ticks: Int? = none,
+  steps: List<Step> = [],
+  taken: Set<(Tick, Slot)> = Set(),
+}
+
+fn Reader.take_line(edit self, words: [Str]) {
+  node_count = @seeds?.size else {
+    @seeds = read_seeds(words) else fail Problem.bad_seeds
+    return
+  }
+
+  ticks = @ticks else {
+    @ticks = read_ticks(words) else fail Problem.bad_ticks
+    return
+  }
+
+  tick = words[0].parse_digits(10) else fail Problem.unknown_step
+  directive = read_directive(words[1..], node_count)
+  if tick >= ticks { fail Problem.tick_outside_run }
+  if @steps.last() is some(previous) and tick < previous.tick { fail Problem.tick_out_of_order }
+  if slot(directive) is some((needed, problem)) and not @taken.add((tick, needed)) { fail problem }
+  @steps.push(Step { tick, directive, text: words.join(" ") })
+}
+
+// Also returns what's wrong with a second step for that slot.
+fn slot(directive: Directive) -> (Slot, Problem)? {
+  match directive {
+    :network(_) => (:network, :second_change)
+    :restart(start) => (:restart(start.node), :second_restart)
+    :kill(node, _) => (:kill(node), :second_kill)
+    :fault(pick, _) => (:message(pick), :second_fault)
+    :submit(_) => none
+  }
+}
+
+fn read_seeds(words: [Str]) -> List<u32>? {
+  ["seeds", _, ..] = words else return none
+  var seeds = List<u32>()
+  for word in words[1..] { seeds.push(try u32.of(try word.parse_digits(10))) }
+  seeds
+}
+
+fn read_ticks(words: [Str]) -> Int? {
+  ["ticks", word] = words else return none
+  ticks = try word.parse_digits(10)
+  if ticks >= 1 { ticks } else { none }
+}
+
+fn read_directive(words: [Str], node_count: Size) -> Directive {
+  match words {
+    ["partition", ..] => :network(:partition(read_partition(words[1..], node_count)))
+    ["heal"] => :network(:heal)
+    ["restart", node, seed] => :restart(Start {
+      node: read_node(node, node_count),
+      seed: u32.of(read_size(seed)) else fail Problem.number_too_large,
+    })
+    ["submit", node, entry] =>
+      :submit(Request { node: read_node(node, node_count), entry: read_entry(entry) })
+    ["kill", node, count] => :kill(read_node(node, node_count), read_size(count))
+    ["drop", from, to, number] => :fault(read_pick(from, to, number, node_count), :dropped(:lost))
+    ["delay", from, to, number, lag] =>
+      :fault(read_pick(from, to, number, node_count), :delayed(read_positive(lag)))
+    ["reorder", from, to, number, lag] =>
+      :fault(read_pick(from, to, number, node_count), :reordered(read_positive(lag)))
+    ["duplicate", from, to, number, lag] =>
+      :fault(read_pick(from, to, number, node_count), :duplicated(read_positive(lag)))
+    else => fail Problem.unknown_step
+  }
+}
+
+fn read_partition(words: [Str], node_count: Size) -> Partition {
+  var sides = Map<Node, Int>(), side_count = 0
+  for names in words.split_where(word => word == "|") {
+    if names.is_empty() { fail Problem.bad_partition }
+    for name in names {
+      node = read_node(name, node_count)
+      if sides.has(node) { fail Problem.bad_partition }
+      sides[node] = side_count
+    }
+
+    side_count += 1
+  }
+
+  if side_count < 2 or sides.size < node_count { fail Problem.bad_partition }
+  Partition { sides: List.filled_by(node_count, node => sides[node]) }
+}
+
+fn read_pick(from: Str, to: Str, number: Str, node_count: Size) -> Pick {
+  Pick {
+    from: read_node(from, node_count),
+    to: read_node(to, node_count),
+    number: read_positive(number),
+  }
+}
+
+fn read_node(word: Str, node_count: Size) -> Node {
+  node = word.trim_prefix("n").parse_digits(10) else fail Problem.unknown_node
+  if node >= node_count or word != "n{node}" { fail Problem.unknown_node }
+  node
+}
+
+fn read_entry(word: Str) -> Text {
+  if not word.bytes.all(byte => byte.is_letter() or byte.is_digit()) { fail Problem.bad_entry }
+  word
+}
+
+fn read_size(word: Str) -> Size {
+  if not word.bytes.all(byte => byte.is_digit()) { fail Problem.bad_number }
+  number = word.parse_digits(10) else fail Problem.number_too_large
+  Size.of(number) else fail Problem.number_too_large
+}
+
+fn read_positive(word: Str) -> Size {
+  number = read_size(word)
+  if number == 0 { fail Problem.zero }
+  number
+}
