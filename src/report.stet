@@ -3,9 +3,10 @@ import printf
 import ./history { Action, Event, History }
 import ./monitor { Node, Violation }
 import ./processes { Limits, default_limits }
-import ./relay { Fate, Message, Partition }
+import ./relay { Fate, Message, Partition, Tick }
 import ./run { Run }
-import ./schedule { FaultKind, Schedule }
+import ./schedule { FaultKind, Schedule, Setup }
+import ./source { Source }
 
 // One line for a run that passed. For one that failed, all that's needed to understand and replay
 // it.
@@ -16,20 +17,31 @@ pub fn outcome(state: Run, limits: Limits) -> Text {
     :broken_node(node, trouble) => ("n{node} {trouble}", last_tick(state))
   }
 
-  lines = ["seed {state.schedule.setup.seed}: FAILED at tick {state.now}: {headline}", ""]
+  var lines = ["{name(state.source)}: FAILED at tick {state.now}: {headline}", ""]
     + fault_schedule(state)
     + [""]
     + evidence
-    + ["", "To replay it, run the same nodes with: {replay_options(state, limits)}"]
+
+  if state.source is :seeded(schedule) {
+    options = replay_options(schedule.setup, state.now, limits)
+    lines += ["", "To replay it, run the same nodes with: {options}"]
+  }
 
   // Nodes wrote parts of these lines.
   lines.map(line => printf.replace_control_chars(line) + "\n").join("")
 }
 
+fn name(source: Source) -> Text {
+  match source {
+    :seeded(schedule) => "seed {schedule.setup.seed}"
+    :planned(_) => "plan"
+  }
+}
+
 fn summary(state: Run) -> Text {
   committed =
     state.history.logs.by_node.map(log => log.size).max() else panic("there's at least one node")
-  counts = [
+  var counts: List<Text> = [
     state.history.leaders.by_term.size.with_noun("election won", "elections won"),
     committed.with_noun("entry committed", "entries committed"),
     state.history.events
@@ -39,9 +51,14 @@ fn summary(state: Run) -> Text {
     "{state.relay.dropped.size} of {state.relay.sent_count} messages dropped",
   ]
 
+  if state.source is :planned(playback) {
+    step_count = playback.plan.steps.size
+    counts.push("{step_count - playback.used.size} of {step_count} steps unused")
+  }
+
   // Nodes that do nothing break no rule, and that mustn't pass for a good result.
   verdict = if committed == 0 { "ok, but nothing was committed" } else { "ok" }
-  "seed {state.schedule.setup.seed}: {verdict} ({counts.join(", ")})"
+  "{name(state.source)}: {verdict} ({counts.join(", ")})"
 }
 
 fn explain_violation(past: History, violation: Violation) -> (Text, List<Text>) {
@@ -75,27 +92,28 @@ fn fault_schedule(state: Run) -> List<Text> {
   faults = state.history.events.filter(
     event => event.action is :partitioned(_) | :healed | :killed(_) | :restarted(_)
   )
-  ["Fault schedule:", "  {message_faults(state.schedule)}"] + faults.map(event_line)
+  var lines: List<Text> = ["Fault schedule:"]
+  if state.source is :seeded(schedule) { lines.push("  {message_faults(schedule)}") }
+  lines + faults.map(event_line)
 }
 
-fn message_faults(plan: Schedule) -> Text {
+fn message_faults(schedule: Schedule) -> Text {
   rates: [(FaultKind, Size, Str); 4] = [
-    (:drop, plan.rates.drop_percent, "dropped"),
-    (:delay, plan.rates.delay_percent, "delayed"),
-    (:reorder, plan.rates.reorder_percent, "reordered"),
-    (:duplicate, plan.rates.duplicate_percent, "duplicated"),
+    (:drop, schedule.rates.drop_percent, "dropped"),
+    (:delay, schedule.rates.delay_percent, "delayed"),
+    (:reorder, schedule.rates.reorder_percent, "reordered"),
+    (:duplicate, schedule.rates.duplicate_percent, "duplicated"),
   ]
 
   parts = rates.map(
-    ((kind, percent, verb)) => "{if plan.setup.allows(kind) { percent } else { 0 }}% {verb}"
+    ((kind, percent, verb)) => "{if schedule.setup.allows(kind) { percent } else { 0 }}% {verb}"
   )
-  "messages: {parts.join(", ")}, with lags of up to {plan.rates.max_lag} ticks"
+  "messages: {parts.join(", ")}, with lags of up to {schedule.rates.max_lag} ticks"
 }
 
 // A shorter run is a prefix of a longer one, so the replay stops at the tick that failed.
-fn replay_options(state: Run, limits: Limits) -> Text {
-  setup = state.schedule.setup
-  var options = "--seed {setup.seed} --nodes {setup.node_count} --ticks {state.now + 1}"
+fn replay_options(setup: Setup, failing_tick: Tick, limits: Limits) -> Text {
+  var options = "--seed {setup.seed} --nodes {setup.node_count} --ticks {failing_tick + 1}"
   for kind in setup.without { options.add(" --without {kind.name}") }
   if limits.timeout != default_limits.timeout { options.add(" --timeout {limits.timeout}") }
   if limits.output_mb != default_limits.output_mb {

@@ -1,11 +1,14 @@
 // One run of a cluster, a tick at a time. It uses no ports, so what it does depends only on the
-// setup and on the nodes' replies, and not on how fast they come or which comes first.
+// source and on the nodes' replies, and not on how fast they come or which comes first.
 import json { RawJson }
 import ./history { Action, Event, History }
 import ./monitor { Node, Violation }
+import ./plan { Plan }
+import ./playback { Playback }
 import ./protocol { Incoming, Init, Input, Outgoing, Output, Submit, Time }
 import ./relay { Fate, Flight, Message, MessageId, Partition, Relay, Tick }
 import ./schedule { Agenda, KillPoint, Request, Schedule, Setup }
+import ./source { Source }
 import ./traffic
 
 // What to do with the nodes in one tick, in the order of the last three fields.
@@ -21,7 +24,7 @@ pub data Reply {
 pub type Failure = violation(Violation) | broken_node(Node, trouble: Text)
 
 pub type Run {
-  pub readonly schedule: Schedule,
+  pub readonly source: Source,
   pub readonly relay: Relay,
   pub readonly history: History,
   // The next tick to play, or the one that failed.
@@ -62,17 +65,22 @@ pub type Run {
   // Nothing that's on record is ever forgotten.
   claim every method { (old @history.events).is_prefix_of(@history.events) }
 
-pub fn Run.new(setup: Setup) -> Run uses nothing {
+pub fn Run.new(setup: Setup) -> Run uses nothing { Run.of(:seeded(Schedule.new(setup))) }
+
+pub fn Run.of_plan(take plan: Plan) -> Run uses nothing { Run.of(:planned(Playback.new(plan))) }
+
+fn Run.of(take source: Source) -> Run {
+  node_count = source.node_count()
   Run {
-    schedule: Schedule.new(setup),
+    source,
     relay: Relay.new(),
-    history: History.new(setup.node_count),
-    partition: Partition.healed(setup.node_count),
-    disks: List.filled(setup.node_count, Map<Text, RawJson>()),
+    history: History.new(node_count),
+    partition: Partition.healed(node_count),
+    disks: List.filled(node_count, Map<Text, RawJson>()),
   }
 }
 
-pub fn Run.node_count(self) -> Size { @schedule.setup.node_count }
+pub fn Run.node_count(self) -> Size { @source.node_count() }
 
 spec fn Run.is_sound(self) -> Bool { @history.violation is none and @broken is none }
 
@@ -135,7 +143,7 @@ pub fn Run.play_tick<E>(edit self, exchange: fn(Round) -> Map<Node, Reply> fails
       and are_on_record(replies, @history.events, old @history.events.size)
   }
 
-  agenda = @schedule.agenda(@now)
+  agenda = @source.agenda(@now)
   round = @start_round(agenda)
   @take_replies(@ask(round, exchange), agenda.kills)
   if @failure() is none { @now += 1 }
@@ -423,7 +431,7 @@ fn Run.take_output(edit self, node: Node, output: Output, was_killed: Bool = fal
 
 fn Run.send(edit self, from: Node, outgoing: Outgoing, was_killed: Bool) {
   to = outgoing.to
-  fate: Fate = if was_killed { :dropped(:sender_killed) } else { @schedule.fate(from, to) }
+  fate: Fate = if was_killed { :dropped(:sender_killed) } else { @source.fate(from, to) }
   message = @relay.send(@now, from, to, outgoing.body.json(), fate)
   @history.record(@now, :sent(message, fate))
 }

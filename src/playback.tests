@@ -1,0 +1,62 @@
+import json
+import ./protocol { Outgoing, Output }
+import ./run { Reply, Run }
+
+// Plays three ticks with two nodes, which send each entry that they're given to n1. Returns the
+// numbers of the unused steps, counting from 1, and all that the nodes were given.
+fn outcome(steps: Str) -> (List<Int>, Text) {
+  var state = Run.of_plan(plan.read("seeds 7 8\nticks 3\n{steps}")), given = List<Text>()
+  for _ in 0..3 {
+    state.play_tick(round => Map.of(round.inputs.keys(), node => {
+      var outputs = List<Output>()
+      for input in round.inputs[node] {
+        match input {
+          :init(init) => if round.tick > 0 { given.push("{round.tick}:n{node}={init.seed}") }
+          :message(incoming) => given.push("{round.tick}:{incoming.body.decode<Text>()}")
+          :submit(submit) =>
+            outputs.push(:send(Outgoing { to: 1, body: json.encode_raw(submit.entry) }))
+          :tick(_) => {}
+        }
+      }
+
+      (node, Reply { outputs })
+    }))
+  }
+
+  :planned(playback) = state.source else panic("it's a plan's run")
+  numbers = List.filled_by(playback.plan.steps.size, at => at + 1)
+  (numbers.filter(number => not playback.used.has(number - 1)), given.join(" "))
+}
+
+test outcome {
+  ""                                     => ([], "")
+  "0 submit n0 b\n0 submit n0 a"         => ([], "1:b 1:a")
+
+  // A fault picks its message by tick, link and number.
+  "0 drop n0 n1 2\n0 submit n0 a\n0 submit n0 b\n0 submit n1 c\n1 submit n0 d\n1 submit n0 e" =>
+    ([], "1:a 1:c 2:d 2:e")
+  "0 submit n0 a\n1 submit n0 b\n1 drop n0 n1 1" => ([], "1:a")
+  "0 submit n0 a\n0 submit n0 b\n0 delay n0 n1 1 1" => ([], "2:a 2:b")
+  "0 submit n0 a\n0 submit n0 b\n0 reorder n0 n1 1 1" => ([], "1:b 2:a")
+  "0 submit n0 a\n0 duplicate n0 n1 1 1" => ([], "1:a 2:a")
+  "0 submit n0 a\n0 delay n0 n1 1 72057594037927936" => ([], "")
+  "0 drop n0 n1 1\n1 submit n0 a\n1 drop n0 n1 2\n1 drop n1 n0 1" => ([1, 3, 4], "2:a")
+
+  // A tick has its own order, whatever the plan's.
+  "0 kill n0 1\n0 submit n0 a\n0 submit n0 b\n0 drop n0 n1 2" => ([4], "1:a")
+  "0 kill n0 0\n1 kill n0 9\n1 submit n0 a\n1 restart n0 5" => ([], "1:n0=5 2:a")
+  "0 kill n0 0\n0 kill n1 0\n2 restart n1 4\n2 restart n0 5" => ([], "2:n0=5 2:n1=4")
+  "0 kill n0 0\n0 restart n0 5\n1 submit n0 a\n1 kill n0 0" => ([2, 3, 4], "")
+  "1 restart n0 5"                       => ([1], "")
+  "0 submit n0 a\n1 submit n0 b\n1 partition n0 | n1\n2 heal" => ([], "2:b")
+  "0 partition n0 | n1\n1 heal\n2 heal"  => ([3], "")
+  "0 heal\n1 partition n0 | n1\n2 partition n0 | n1" => ([1], "")
+}
+
+test "nodes start with the plan's seeds, and restart in the plan's order" {
+  var playback = Playback.new(
+    plan.read("seeds 7 8\nticks 2\n0 kill n0 0\n0 kill n1 0\n1 restart n1 4\n1 restart n0 5")
+  )
+  expect playback.agenda(0).starts == [Start { node: 0, seed: 7 }, Start { node: 1, seed: 8 }]
+  expect playback.agenda(1).starts == [Start { node: 1, seed: 4 }, Start { node: 0, seed: 5 }]
+}
