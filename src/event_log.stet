@@ -11,12 +11,13 @@ pub type Detail = nothing | faults | everything
 
 type Fields = List<(LogLine, LogLine)>
 
-pub fn log(events: [Event], seed: u64, detail: Detail) {
+pub fn log(events: [Event], seed: u64?, detail: Detail) {
   if detail == :nothing { return }
   for event in events {
     (level, message, fields) = entry(event.action)
     if level == :debug and detail != :everything { continue }
-    context: Fields = [("seed", "{seed}"), ("tick", "{event.tick}")]
+    var context: Fields = [("tick", "{event.tick}")]
+    if seed is some(number) { context.insert(0, ("seed", "{number}")) }
     logging.log(level, message, context + fields)
   }
 }

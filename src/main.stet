@@ -1,4 +1,5 @@
 // leadercheck run [OPTIONS] PROGRAM [ARGUMENT...]
+// leadercheck play [OPTIONS] PLAN PROGRAM [ARGUMENT...]
 // leadercheck sample-node [--bug BUG]
 //
 // Exits with 0 if every run passed, 1 for a violation, 2 if it couldn't do the check, and 3 if a
@@ -6,7 +7,9 @@
 import cli
 import exec
 import io
-import ./event_log
+import system
+import ./event_log { Detail }
+import ./plan { Plan }
 import ./processes { CannotStart, Limits, Processes, default_limits }
 import ./report
 import ./run { Run }
@@ -18,6 +21,8 @@ import ./schedule { FaultKind, NodeCount, Setup }
 type Leadercheck =
   // run PROGRAM as each node, under faults
   | run(program: cli.Setting, arguments: cli.Rest, Options)
+  // run PROGRAM as each node, under just the steps in PLAN
+  | play(plan: cli.File, program: cli.Rest, PlayOptions)
   // be a Raft node to try it on
   | sample_node(SampleOptions)
 
@@ -29,7 +34,13 @@ data Options {
   without: List<FaultKind>,  // leave out a kind of fault
   timeout: Timeout = default_limits.timeout,  // the real time that a node has to finish a tick
   max_output: Count = default_limits.output_mb,  // the megabytes that a node may write in a tick
-  log: event_log.Detail = :nothing,  // what to log to standard error
+  log: Detail = :nothing,  // what to log to standard error
+}
+
+data PlayOptions {
+  timeout: Timeout = default_limits.timeout,     // the real time that a node has to finish a tick
+  max_output: Count = default_limits.output_mb,  // the megabytes that a node may write in a tick
+  log: Detail = :nothing,                        // what to log to standard error
 }
 
 data SampleOptions {
@@ -49,58 +60,89 @@ Options is cli.Cli {
   log as "--log DETAIL"
 }
 
-fn Options.limits(self) -> Limits { Limits { timeout: @timeout, output_mb: @max_output } }
+PlayOptions is cli.Cli {
+  timeout as "--timeout DURATION", max_output as "--max-output MB", log as "--log DETAIL"
+}
 
-fn play(command: Command, setup: Setup, options: Options) -> Run {
-  var state = Run.new(setup), nodes = Processes.new(command, options.limits())
-  while state.now < options.ticks and state.failure() is none {
+fn play(command: Command, take state: Run, ticks: Int, limits: Limits, detail: Detail) -> Run {
+  var nodes = Processes.new(command, limits)
+  while state.now < ticks and state.failure() is none {
     logged = state.history.events.size
     state.play_tick(round => nodes.exchange(round))
-    event_log.log(state.history.events[logged..], setup.seed, options.log)
+    event_log.log(state.history.events[logged..], state.source.seed(), detail)
   }
 
   if state.failure() is none {
     logged = state.history.events.size
     state.finish(nodes.finish())
-    event_log.log(state.history.events[logged..], setup.seed, options.log)
+    event_log.log(state.history.events[logged..], state.source.seed(), detail)
   }
 
   nodes.stop_all()
   state
 }
 
+fn exit_code(state: Run) -> u8 {
+  match state.failure() else return 0 {
+    :violation(_) => 1
+    :broken_node(_, _) => 3
+  }
+}
+
 fn check(command: Command, options: Options) -> u8 {
+  limits = Limits { timeout: options.timeout, output_mb: options.max_output }
   var seed = options.seed else u64(Random.below(1_000_000_000))
   for _ in 0..options.runs {
-    state = play(
-      command,
-      Setup { seed, node_count: options.nodes, without: copy options.without },
-      options,
-    )
-    io.write_stdout(report.outcome(state, options.limits()))
-    if state.failure() is some(failure) {
-      return if failure is :violation(_) { 1 } else { 3 }
-    }
-
+    setup = Setup { seed, node_count: options.nodes, without: copy options.without }
+    state = play(command, Run.new(setup), options.ticks, limits, options.log)
+    io.write_stdout(report.outcome(state, limits))
+    if state.failure() is not none { return exit_code(state) }
     seed = seed +% 1
   }
 
   0
 }
 
+type UnreadablePlan { cause: io.Error }
+
+// Bytes that aren't UTF-8 do no harm in a comment, and anywhere else their line is refused.
+fn read_plan(path: Path) -> Plan {
+  bytes = io.read(path) catch cause { fail UnreadablePlan { cause } }
+  plan.read(bytes.utf8_lossy())
+}
+
+fn check_plan(command: Command, path: Path, options: PlayOptions) -> u8 {
+  limits = Limits { timeout: options.timeout, output_mb: options.max_output }
+  given = read_plan(path)
+  state = play(command, Run.of_plan(given), given.ticks, limits, options.log)
+  io.write_stdout(report.outcome(state, limits))
+  exit_code(state)
+}
+
+// Gives `work` the nodes' command, which is a program and its arguments. Returns 2 if it fails.
+fn with_nodes(
+  words: [system.Setting],
+  work: fn(Command) -> u8 fails CannotStart | UnreadablePlan | plan.Refusal | io.Error,
+) -> u8 {
+  [program, ..] = words else return cli.report(cli.invalid("leadercheck", "PROGRAM is needed"))
+  work(exec.any_program(program, words[1..].map(word => "{word}"))) catch e {
+    match e {
+      CannotStart(cause) => io.report(2, "leadercheck: can't start {program}: {cause.reason}")
+      UnreadablePlan(unread) => io.report(2, "leadercheck: can't read the plan: {unread.cause}")
+      plan.Refusal(refusal) =>
+        io.report(2, "leadercheck: line {refusal.line}: {refusal.problem.message}")
+      io.Error(cause) => io.report(2, "leadercheck: output was lost: {cause}")
+    }
+  }
+}
+
 fn main() -> u8 {
   subcommand = cli.read<Leadercheck>("leadercheck") catch e { return cli.report(e) }
   match subcommand {
-    :run(program, arguments, options) => check(
-      exec.any_program(program.setting(), arguments.texts()),
-      options,
-    ) catch e {
-      match e {
-        CannotStart(cause) =>
-          io.report(2, "leadercheck: can't start {program.text()}: {cause.reason}")
-        io.Error(cause) => io.report(2, "leadercheck: output was lost: {cause}")
-      }
-    }
+    :run(program, arguments, options) =>
+      with_nodes([program.setting()] + arguments.settings(), command => check(command, options))
+    :play(file, program, options) =>
+      with_nodes(program.settings(), command => check_plan(command, file.path(), options))
     :sample_node(options) => {
       node.serve(options.bug) catch e { return io.report(2, "leadercheck: sample-node: {e}") }
       0

@@ -1,7 +1,7 @@
 // These run the real main on a simulated machine, with nodes that play scripts.
 import exec { Script, ScriptStep }
 import json
-import server/scenarios { CommandResult, run_command, start_command, wait }
+import server/scenarios { CommandResult, run_command, start_command, wait, write_file }
 import ./protocol
 
 with scenarios
@@ -377,5 +377,61 @@ test "wherever the checker is suspended, the run ends as it would have" {
     wait(1m)
     checker.signal(:cont)
     expect checker.wait_for_exit(11s) is not none and checker.stdout().starts_with(outcome)
+  })
+}
+
+test "a plan's line and its log have no seed" {
+  with_tool(() => {
+    write_file("a.plan", "seeds 5\nticks 1\n0 heal\n")
+    Exec.register_once("node", node(answer(0, leader + commit_line("a"))))
+    expect run_command("play --log faults a.plan node") == CommandResult {
+      stdout: "plan: ok (1 election won, 1 entry committed, 0 partitions, 0 kills, 0 of 0 messages dropped, 1 of 1 steps unused)\n",
+      stderr: "info: leader tick=0 node=n0 term=4\ninfo: committed tick=0 node=n0 index=1 entries=json:[\"a\"]\n",
+    }
+  })
+}
+
+test "play blames a node that goes over a limit" {
+  (option, step, trouble) = each(
+    ("--timeout 2s", ScriptStep.sleep(3s), "didn't finish the tick within 2s"),
+    (
+      "--max-output 1",
+      ScriptStep.stdout(" ".repeat(1_000_000)),
+      "wrote more in one tick than --max-output allows",
+    ),
+  )
+
+  with_tool(() => {
+    write_file("a.plan", "seeds 5\nticks 1\n")
+    Exec.register("node", node([step] + answer(0)))
+    expect run_command("play a.plan node").exit_code == 0
+    expect run_command("play {option} a.plan node") == CommandResult {
+      exit_code: 3,
+      stdout: "plan: FAILED at tick 0: n0 {trouble}\n\nFault schedule:\n\nEvents in that tick (0 of 0):\n",
+    }
+  })
+}
+
+test "every node that a tick kills has its late report judged" {
+  with_tool(() => {
+    write_file("a.plan", "seeds 1 2\nticks 2\n0 kill n1 0\n0 kill n0 0\n")
+    Exec.register("node", node(answer_late(0, leader)))
+    expect run_command("play a.plan node").stdout
+      .starts_with("plan: FAILED at tick 0: n0 and n1 were both leader of term 4\n")
+  })
+}
+
+test "a plan that's wrong or missing exits with 2, and starts no node" {
+  (arguments, message) = each(
+    ("bad.plan node", "line 4: an entry has only letters and digits"),
+    ("missing.plan node", "can't read the plan"),
+    ("bad.plan", "PROGRAM is needed"),
+  )
+
+  with_tool(() => {
+    write_file("bad.plan", concat(["seeds 1\nticks 9\n# ", [0xff], "\n8 submit n0 ", [0xff]]))
+    result = run_command("play {arguments}")
+    expect result.exit_code == 2 and result.stdout == "" and result.stderr.contains(message)
+    expect Exec.calls.is_empty()
   })
 }

@@ -13,6 +13,11 @@ pub fn Source.node_count(self) -> Size {
   }
 }
 
+pub fn Source.seed(self) -> u64? {
+  :seeded(schedule) = self else return none
+  schedule.setup.seed
+}
+
 pub fn Source.agenda(edit self, now: Tick) -> Agenda {
   match edit self {
     :seeded(schedule) => schedule.agenda(now)
