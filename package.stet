@@ -5,3 +5,4 @@ limits src/main.stet
   // The node is whatever command the user names.
   may run anything
   may read args
+  may edit $--save

@@ -16,6 +16,7 @@ import ./run { Run }
 import ./sample/node
 import ./sample/raft { Bug }
 import ./schedule { FaultKind, NodeCount, Setup }
+import ./transcript
 
 // Checks a consensus implementation for split brains and lost writes.
 type Leadercheck =
@@ -32,6 +33,7 @@ data Options {
   nodes: NodeCount = 5,  // the size of the cluster
   ticks: Count = 2000,  // the length of each run
   without: List<FaultKind>,  // leave out a kind of fault
+  save: cli.File?,  // where to write the plan of a run that fails
   timeout: Timeout = default_limits.timeout,  // the real time that a node has to finish a tick
   max_output: Count = default_limits.output_mb,  // the megabytes that a node may write in a tick
   log: Detail = :nothing,  // what to log to standard error
@@ -55,6 +57,7 @@ SampleOptions is cli.Cli { bug as "--bug BUG" }
 
 Options is cli.Cli {
   without as "--without FAULT",
+  save as "--save FILE",
   timeout as "--timeout DURATION",
   max_output as "--max-output MB",
   log as "--log DETAIL"
@@ -95,8 +98,18 @@ fn check(command: Command, options: Options) -> u8 {
   for _ in 0..options.runs {
     setup = Setup { seed, node_count: options.nodes, without: copy options.without }
     state = play(command, Run.new(setup), options.ticks, limits, options.log)
+
+    // The plan is saved first, so that it isn't lost if the report's reader has gone.
+    var code = exit_code(state)
+    if code != 0 and options.save is some(file) {
+      text = transcript.plan_text(setup, state.history.events, state.now + 1)
+      io.save_or_print(file.path(), add => add(text)) catch e {
+        code = io.report(2, "leadercheck: can't save the plan: {e}")
+      }
+    }
+
     io.write_stdout(report.outcome(state, limits))
-    if state.failure() is not none { return exit_code(state) }
+    if code != 0 { return code }
     seed = seed +% 1
   }
 

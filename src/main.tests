@@ -1,7 +1,7 @@
 // These run the real main on a simulated machine, with nodes that play scripts.
 import exec { Script, ScriptStep }
 import json
-import server/scenarios { CommandResult, run_command, start_command, wait, write_file }
+import server/scenarios { CommandResult, read_file, run_command, start_command, wait, write_file }
 import ./protocol
 
 with scenarios
@@ -433,5 +433,47 @@ test "a plan that's wrong or missing exits with 2, and starts no node" {
     result = run_command("play {arguments}")
     expect result.exit_code == 2 and result.stdout == "" and result.stderr.contains(message)
     expect Exec.calls.is_empty()
+  })
+}
+
+test "the plan of a run that fails is saved, and plays the same failure" {
+  // With seed 3, n2 is killed in tick 1. The last two only fail then if the plan has that kill.
+  (steps, exit_code, ticks) = each(
+    (answer(0, leader), 1, 1),
+    (answer(0), 3, 2),
+    (answer(0) + answer_late(1, leader), 1, 2),
+    (answer(0) + answer_late(1, "hello\n"), 3, 2),
+  )
+
+  with_tool(() => {
+    for _ in 0..2 {
+      Exec.register_once("node", node(answer(0, leader) + answer(1) + answer(2)))
+      Exec.register_once("node", node(answer(0) + answer(1) + answer(2)))
+      Exec.register_once("node", node(steps))
+    }
+
+    seeded = run_command("run --seed 3 --nodes 3 --ticks 3 --save a.plan node")
+    planned = run_command("play a.plan node")
+    expect Int(seeded.exit_code) == exit_code and planned.exit_code == seeded.exit_code
+    expect read_file("a.plan") is some(text) and text.lines()[1] == "ticks {ticks}"
+    expect planned.stdout.lines()[0] == seeded.stdout.lines()[0].replace("seed 3", "plan")
+  })
+}
+
+test "runs that pass leave the plan's file alone" {
+  with_tool(() => {
+    write_file("a.plan", "mine")
+    Exec.register("node", node(answer(0)))
+    expect run_command("run --seed 1 --runs 2 --ticks 1 --save a.plan node").exit_code == 0
+    expect read_file("a.plan") == "mine"
+  })
+}
+
+test "a plan that can't be saved exits with 2, and the report is still printed" {
+  with_tool(() => {
+    Exec.register("node", node(answer(0, leader)))
+    result = run_command("run --seed 1 --save missing/a.plan node")
+    expect result.exit_code == 2 and result.stderr.contains("can't save the plan")
+    expect result.stdout == run_command("run --seed 1 node").stdout
   })
 }
