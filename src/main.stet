@@ -1,9 +1,10 @@
 // leadercheck run [OPTIONS] PROGRAM [ARGUMENT...]
 // leadercheck play [OPTIONS] PLAN PROGRAM [ARGUMENT...]
+// leadercheck shrink [OPTIONS] PLAN PROGRAM [ARGUMENT...]
 // leadercheck sample-node [--bug BUG]
 //
 // Exits with 0 if every run passed, 1 for a violation, 2 if it couldn't do the check, and 3 if a
-// node crashed, hung or broke the protocol.
+// node crashed, hung or broke the protocol. `shrink` exits with 0 if it printed a plan.
 import cli
 import exec
 import io
@@ -16,6 +17,7 @@ import ./run { Run }
 import ./sample/node
 import ./sample/raft { Bug }
 import ./schedule { FaultKind, NodeCount, Setup }
+import ./shrink
 import ./transcript
 
 // Checks a consensus implementation for split brains and lost writes.
@@ -24,6 +26,8 @@ type Leadercheck =
   | run(program: cli.Setting, arguments: cli.Rest, Options)
   // run PROGRAM as each node, under just the steps in PLAN
   | play(plan: cli.File, program: cli.Rest, PlayOptions)
+  // print PLAN with only the steps that its violation needs
+  | shrink(plan: cli.File, program: cli.Rest, ShrinkOptions)
   // be a Raft node to try it on
   | sample_node(SampleOptions)
 
@@ -43,6 +47,11 @@ data PlayOptions {
   timeout: Timeout = default_limits.timeout,     // the real time that a node has to finish a tick
   max_output: Count = default_limits.output_mb,  // the megabytes that a node may write in a tick
   log: Detail = :nothing,                        // what to log to standard error
+}
+
+data ShrinkOptions {
+  timeout: Timeout = default_limits.timeout,     // the real time that a node has to finish a tick
+  max_output: Count = default_limits.output_mb,  // the megabytes that a node may write in a tick
 }
 
 data SampleOptions {
@@ -65,6 +74,10 @@ Options is cli.Cli {
 
 PlayOptions is cli.Cli {
   timeout as "--timeout DURATION", max_output as "--max-output MB", log as "--log DETAIL"
+}
+
+ShrinkOptions is cli.Cli {
+  timeout as "--timeout DURATION", max_output as "--max-output MB"
 }
 
 fn play(command: Command, take state: Run, ticks: Int, limits: Limits, detail: Detail) -> Run {
@@ -132,6 +145,16 @@ fn check_plan(command: Command, path: Path, options: PlayOptions) -> u8 {
   exit_code(state)
 }
 
+fn shrink_plan(command: Command, path: Path, options: ShrinkOptions) -> u8 {
+  limits = Limits { timeout: options.timeout, output_mb: options.max_output }
+  shrunk = shrink.shrink(
+    read_plan(path),
+    candidate => play(command, Run.of_plan(candidate), candidate.ticks, limits, :nothing),
+  ) else return io.report(2, "leadercheck: the plan shows no violation")
+  io.write_stdout(shrunk.text())
+  0
+}
+
 // Gives `work` the nodes' command, which is a program and its arguments. Returns 2 if it fails.
 fn with_nodes(
   words: [system.Setting],
@@ -156,6 +179,8 @@ fn main() -> u8 {
       with_nodes([program.setting()] + arguments.settings(), command => check(command, options))
     :play(file, program, options) =>
       with_nodes(program.settings(), command => check_plan(command, file.path(), options))
+    :shrink(file, program, options) =>
+      with_nodes(program.settings(), command => shrink_plan(command, file.path(), options))
     :sample_node(options) => {
       node.serve(options.bug) catch e { return io.report(2, "leadercheck: sample-node: {e}") }
       0

@@ -427,10 +427,11 @@ test "a plan that's wrong or missing exits with 2, and starts no node" {
     ("missing.plan node", "can't read the plan"),
     ("bad.plan", "PROGRAM is needed"),
   )
+  subcommand = each("play", "shrink")
 
   with_tool(() => {
     write_file("bad.plan", concat(["seeds 1\nticks 9\n# ", [0xff], "\n8 submit n0 ", [0xff]]))
-    result = run_command("play {arguments}")
+    result = run_command("{subcommand} {arguments}")
     expect result.exit_code == 2 and result.stdout == "" and result.stderr.contains(message)
     expect Exec.calls.is_empty()
   })
@@ -475,5 +476,21 @@ test "a plan that can't be saved exits with 2, and the report is still printed" 
     result = run_command("run --seed 1 --save missing/a.plan node")
     expect result.exit_code == 2 and result.stderr.contains("can't save the plan")
     expect result.stdout == run_command("run --seed 1 node").stdout
+  })
+}
+
+test "shrink gives each try its limits, and a violation may need no steps" {
+  (options, exit_code, stdout) = each(
+    ("--timeout 30s", 0, "seeds 1 2\nticks 1\n"),
+    ("--timeout 30s --max-output 1", 2, ""),
+    ("", 2, ""),
+  )
+
+  with_tool(() => {
+    write_file("a.plan", "seeds 1 2\nticks 9\n0 submit n0 a\n5 kill n0 0\n")
+    slow: List<ScriptStep> = [:sleep(20s), :stdout(" ".repeat(1_000_000))]
+    Exec.register("node", node(slow + answer(0, leader)))
+    result = run_command("shrink {options} a.plan node")
+    expect Int(result.exit_code) == exit_code and result.stdout == stdout
   })
 }

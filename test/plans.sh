@@ -265,3 +265,53 @@ for file in missing/a.plan . /dev/full; do
   grep -q '^seed 844: FAILED at tick 15' out
   grep -q "can't save the plan" err
 done
+
+# Shrinking keeps the steps that matter.
+cat >a.plan <<'END'
+# Only four of these steps matter.
+seeds 1 2 3
+ticks 50
+0 heal
+1   submit n0 a
+2 duplicate n2 n0 1 3
+2 kill n2 1
+3 kill n0 0
+4 submit n1 b
+4 delay n1 n2 2 5
+5 restart n2 9
+9 partition n0 | n1 | n2
+30 kill n1 0
+END
+check 0 shrink a.plan sh voter.sh
+diff out - <<'END'
+seeds 1 2 3
+ticks 7
+1 submit n0 a
+2 kill n2 1
+4 submit n1 b
+5 restart n2 9
+END
+
+# It prints nothing for a plan that passes.
+cat >a.plan <<'END'
+seeds 1 2 3
+ticks 10
+1 submit n0 a
+4 submit n1 b
+END
+check 2 shrink a.plan sh voter.sh
+[ ! -s out ]
+
+# The sample node's plan shrinks in time, still diverges, and needs each step that's left.
+started=$(date +%s)
+check 0 shrink long.plan "$PROGRAM" sample-node --bug count-twice
+[ $(($(date +%s) - started)) -lt 120 ]
+mv out short.plan
+check 1 play short.plan "$PROGRAM" sample-node --bug count-twice
+last_tick=$(($(sed -n 's/^ticks //p' short.plan) - 1))
+grep -q "^plan: FAILED at tick $last_tick: committed logs first differ" out
+for line in $(seq 3 "$(wc -l <short.plan)"); do
+  sed "${line}d" short.plan >a.plan
+  "$PROGRAM" play a.plan "$PROGRAM" sample-node --bug count-twice >out || [ $? = 1 ]
+  [ "$(grep -c 'committed logs first differ' out)" = 0 ]
+done

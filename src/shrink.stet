@@ -1,0 +1,64 @@
+// Cuts a plan down to the steps that its violation needs.
+import ./monitor { Violation }
+import ./plan { Plan }
+import ./run { Run }
+
+// Another term or index still counts as the same kind of violation.
+type Kind = two_leaders | diverged
+
+// A violation that a plan showed, its tick, and the positions of the steps that had been used.
+data Finding { kind: Kind, tick: Int, used: Set<Size> }
+
+// Returns none if the plan shows no violation. `play` runs a plan on fresh nodes.
+pub fn shrink<E>(given: Plan, play: fn(Plan) -> Run fails E) -> Plan? uses nothing {
+  first = try examine(given, play)
+  var best = trimmed(given, first), width = best.steps.size
+
+  // Deleting one step can free another, so the single steps are tried until none of them can go.
+  loop {
+    width = max(min(width, best.steps.size) / 2, 1)
+    size_before = best.steps.size
+
+    // This works backward, since deleting a step leaves the run before it as it was.
+    var end = best.steps.size
+    while end > 0 {
+      start = max(end - width, 0)
+      shorter = without(best, start, end)
+      if examine(shorter, play) is some(finding) and finding.kind == first.kind {
+        best = trimmed(shorter, finding)
+      }
+
+      end = min(start, best.steps.size)
+    }
+
+    if width == 1 and best.steps.size == size_before { return best }
+  }
+}
+
+fn without(whole: Plan, start: Size, end: Size) -> Plan {
+  Plan { ..whole, steps: whole.steps[..start] + whole.steps[end..] }
+}
+
+fn examine<E>(candidate: Plan, play: fn(Plan) -> Run fails E) -> Finding? {
+  state = play(candidate)
+  :violation(violation) = try state.failure() else return none
+  :planned(playback) = state.source else panic("it's a plan's run")
+  Finding { kind: kind_of(violation), tick: state.now, used: playback.used }
+}
+
+fn kind_of(violation: Violation) -> Kind {
+  match violation {
+    :two_leaders(_) => :two_leaders
+    :diverged(_) => :diverged
+  }
+}
+
+// The same run, without the ticks after its failure or the steps that did nothing.
+fn trimmed(shown: Plan, finding: Finding) -> Plan {
+  var steps = List<plan.Step>()
+  for at, step in shown.steps {
+    if finding.used.has(at) { steps.push(step) }
+  }
+
+  Plan { seeds: shown.seeds, ticks: finding.tick + 1, steps }
+}

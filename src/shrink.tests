@@ -1,0 +1,92 @@
+import json
+import ./erratic
+import ./plan { Step }
+import ./protocol { Commit, Leader }
+import ./run { Reply }
+import ./schedule { Setup }
+import ./transcript
+
+type FewNodes = Size where 2 <= it <= 4
+type Rarity = Size where 3 <= it <= 30
+
+fn is_subsequence(part: [Step], whole: [Step]) -> Bool {
+  var matched = 0
+  for step in whole {
+    if part.get(matched) == step { matched += 1 }
+  }
+
+  matched == part.size
+}
+
+fn has_same_kind(one: Run, other: Run) -> Bool {
+  (one.failure(), other.failure()) is (some(:violation(a)), some(:violation(b)))
+    and (a is :two_leaders(_)) == (b is :two_leaders(_))
+}
+
+test "a shrunk plan shows the violation in its last tick, and needs each of its steps" (
+  seed: u64,
+  node_count: FewNodes,
+  rarity: Rarity,
+) {
+  setup = Setup { seed, node_count }
+  seeded = erratic.play(Run.new(setup), 30, rarity)
+  given = plan.read(transcript.plan_text(setup, seeded.history.events, 30))
+  found = shrink(given, tried => erratic.play(Run.of_plan(tried), tried.ticks, rarity))
+  expect (found is not none) == (seeded.failure() is some(:violation(_)))
+
+  shrunk = plan.read((found else return).text())
+  replayed = erratic.play(Run.of_plan(shrunk), shrunk.ticks, rarity)
+  expect has_same_kind(replayed, seeded) and replayed.now == shrunk.ticks - 1
+  expect shrunk.seeds == given.seeds and is_subsequence(shrunk.steps, given.steps)
+  for at in 0..shrunk.steps.size {
+    var shorter = copy shrunk
+    shorter.steps.remove(at)
+    expect not has_same_kind(erratic.play(Run.of_plan(shorter), shorter.ticks, rarity), seeded)
+  }
+}
+
+// Plays a plan with nodes that lead term 1 when they're given "lead". "split" commits the node's
+// own number, and "crash" crashes it, unless that node has been given "safe".
+fn obey(tried: Plan) -> Run {
+  var state = Run.of_plan(tried), safe = Set<Size>()
+  while state.now < tried.ticks and state.failure() is none {
+    state.play_tick(round => Map.of(round.inputs.keys(), node => {
+      var reply = Reply {}
+      for input in round.inputs[node] {
+        :submit(submit) = input else continue
+        match submit.entry {
+          "lead" => reply.outputs.push(:leader(Leader { term: 1 }))
+          "safe" => safe.add(node)
+          "split" if not safe.has(node) =>
+            reply.outputs.push(:commit(Commit { index: 1, entries: [json.encode_raw(node)] }))
+          "crash" if not safe.has(node) => reply.trouble = "crashed"
+          else => {}
+        }
+      }
+
+      (node, reply)
+    }))
+  }
+
+  state
+}
+
+// The shrunk plan from its `ticks` line on, with commas between the lines.
+fn shrunk_steps(steps: Str) -> Text? {
+  shrunk = try shrink(plan.read("seeds 1 2\nticks 9\n{steps.replace(", ", "\n")}"), obey)
+  shrunk.text().lines()[1..].join(", ")
+}
+
+test shrunk_steps {
+  "1 submit n0 lead"                                      => none
+  "1 submit n0 crash, 2 submit n0 lead, 2 submit n1 lead" => none
+  "1 submit n0 lead, 1 submit n0 crash, 1 submit n1 lead" => "ticks 2, 1 submit n0 lead, 1 submit n1 lead"
+
+  // Without "safe", a try ends in a crash or the other kind of violation. It can go once they have.
+  "0 submit n0 lead, 0 submit n0 safe, 1 submit n0 crash, 5 submit n1 lead" =>
+    "ticks 6, 0 submit n0 lead, 5 submit n1 lead"
+  "0 submit n0 safe, 1 submit n0 split, 1 submit n1 split, 4 submit n0 lead, 5 submit n1 lead" =>
+    "ticks 6, 4 submit n0 lead, 5 submit n1 lead"
+  "1 submit n0 split, 2 submit n0 lead, 3 submit n1 split, 4 submit n1 lead" =>
+    "ticks 4, 1 submit n0 split, 3 submit n1 split"
+}
