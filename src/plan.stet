@@ -41,6 +41,12 @@ pub table Problem   | message: LogLine {
 
 // Fails with a Refusal for the first line that's wrong.
 pub fn read(text: Str) -> Plan {
+  claim if succeeds {
+    result.seeds.size >= 1
+      and result.ticks >= 1
+      and are_playable(result.steps, result.seeds.size, result.ticks)
+  }
+
   var reader = Reader {}
   lines = text.lines()
   for at, line in lines {
@@ -52,6 +58,37 @@ pub fn read(text: Str) -> Plan {
   seeds = reader.seeds else fail Refusal { line: lines.size + 1, problem: :bad_seeds }
   ticks = reader.ticks else fail Refusal { line: lines.size + 1, problem: :bad_ticks }
   Plan { seeds, ticks, steps: reader.steps }
+}
+
+// True if the steps are in order and inside the run, and name only its nodes, and none clash.
+spec fn are_playable(steps: [Step], node_count: Int, ticks: Int) -> Bool {
+  every at, step in steps {
+    0 <= step.tick < ticks and fits(step.directive, node_count) and every earlier in steps[..at] {
+      earlier.tick < step.tick
+        or (earlier.tick == step.tick and not clash(earlier.directive, step.directive))
+    }
+  }
+}
+
+spec fn fits(directive: Directive, node_count: Int) -> Bool {
+  match directive {
+    :network(:partition(partition)) => partition.sides.size == node_count
+    :network(:heal) => true
+    :restart(start) => start.node < node_count
+    :submit(request) => request.node < node_count
+    :kill(node, _) => node < node_count
+    :fault(pick, _) => pick.from < node_count and pick.to < node_count
+  }
+}
+
+spec fn clash(a: Directive, b: Directive) -> Bool {
+  match (a, b) {
+    (:network(_), :network(_)) => true
+    (:restart(one), :restart(other)) => one.node == other.node
+    (:kill(one, _), :kill(other, _)) => one == other
+    (:fault(one, _), :fault(other, _)) => one == other
+    else => false
+  }
 }
 
 pub fn Plan.text(self) -> Text {
@@ -69,6 +106,15 @@ type Reader {
   steps: List<Step> = [],
   taken: Set<(Tick, Slot)> = Set(),
 }
+  claim if @seeds is some(seeds) { seeds.size >= 1 }
+  claim if @seeds is some(seeds) and @ticks is some(ticks) {
+    ticks >= 1 and are_playable(@steps, seeds.size, ticks)
+  } else {
+    @ticks is none and @steps.is_empty()
+  }
+  claim every step in @steps {
+    if slot(step.directive) is some((needed, _)) { @taken.has((step.tick, needed)) }
+  }
 
 fn Reader.take_line(edit self, words: [Str]) {
   node_count = @seeds?.size else {
@@ -114,6 +160,8 @@ fn read_ticks(words: [Str]) -> Int? {
 }
 
 fn read_directive(words: [Str], node_count: Size) -> Directive {
+  claim if succeeds { fits(result, node_count) }
+
   match words {
     ["partition", ..] => :network(:partition(read_partition(words[1..], node_count)))
     ["heal"] => :network(:heal)

@@ -11,17 +11,23 @@ data Finding { kind: Kind, tick: Int, used: Set<Size> }
 
 // Returns none if the plan shows no violation. `play` runs a plan on fresh nodes.
 pub fn shrink<E>(given: Plan, play: fn(Plan) -> Run fails E) -> Plan? uses nothing {
+  claim if succeeds and result is some(shrunk) { is_part_of(shrunk, given) }
+
   first = try examine(given, play)
   var best = trimmed(given, first), width = best.steps.size
 
   // Deleting one step can free another, so the single steps are tried until none of them can go.
   loop {
+    invariant is_part_of(best, given)
+
     width = max(min(width, best.steps.size) / 2, 1)
     size_before = best.steps.size
 
     // This works backward, since deleting a step leaves the run before it as it was.
     var end = best.steps.size
     while end > 0 {
+      invariant is_part_of(best, given)
+
       start = max(end - width, 0)
       shorter = without(best, start, end)
       if examine(shorter, play) is some(finding) and finding.kind == first.kind {
@@ -33,6 +39,10 @@ pub fn shrink<E>(given: Plan, play: fn(Plan) -> Run fails E) -> Plan? uses nothi
 
     if width == 1 and best.steps.size == size_before { return best }
   }
+}
+
+spec fn is_part_of(part: Plan, whole: Plan) -> Bool {
+  part.seeds == whole.seeds and every step in part.steps { whole.steps.has(step) }
 }
 
 fn without(whole: Plan, start: Size, end: Size) -> Plan {
@@ -55,6 +65,8 @@ fn kind_of(violation: Violation) -> Kind {
 
 // The same run, without the ticks after its failure or the steps that did nothing.
 fn trimmed(shown: Plan, finding: Finding) -> Plan {
+  claim is_part_of(result, shown)
+
   var steps = List<plan.Step>()
   for at, step in shown.steps {
     if finding.used.has(at) { steps.push(step) }
