@@ -13,12 +13,20 @@ data Finding { kind: Kind, tick: Int, used: Set<Size> }
 pub fn shrink<E>(given: Plan, play: fn(Plan) -> Run fails E) -> Plan? uses nothing {
   claim if succeeds and result is some(shrunk) { is_part_of(shrunk, given) }
 
+  // It's cut from a try that showed the given plan's kind, and no try without one of its steps did.
+  claim if succeeds and result is some(shrunk) {
+    any kind: Kind {
+      showed(given, kind) and is_cut_from_try(shrunk, kind) and are_needed(shrunk, 0, kind)
+    }
+  }
+
   first = try examine(given, play)
   var best = trimmed(given, first), width = best.steps.size
 
   // Deleting one step can free another, so the single steps are tried until none of them can go.
   loop {
     invariant is_part_of(best, given)
+    invariant showed(given, first.kind) and is_cut_from_try(best, first.kind)
 
     width = max(min(width, best.steps.size) / 2, 1)
     size_before = best.steps.size
@@ -26,7 +34,11 @@ pub fn shrink<E>(given: Plan, play: fn(Plan) -> Run fails E) -> Plan? uses nothi
     // This works backward, since deleting a step leaves the run before it as it was.
     var end = best.steps.size
     while end > 0 {
-      invariant is_part_of(best, given)
+      invariant is_part_of(best, given) and end <= best.steps.size <= size_before
+      invariant showed(given, first.kind) and is_cut_from_try(best, first.kind)
+      invariant if width == 1 and best.steps.size == size_before {
+        are_needed(best, end, first.kind)
+      }
 
       start = max(end - width, 0)
       shorter = without(best, start, end)
@@ -43,6 +55,38 @@ pub fn shrink<E>(given: Plan, play: fn(Plan) -> Run fails E) -> Plan? uses nothi
 
 spec fn is_part_of(part: Plan, whole: Plan) -> Bool {
   part.seeds == whole.seeds and every step in part.steps { whole.steps.has(step) }
+}
+
+spec fn showed(candidate: Plan, kind: Kind) -> Bool {
+  any examine(tried, _) returned found { tried == candidate and found?.kind == kind }
+}
+
+spec fn is_cut_from_try(best: Plan, kind: Kind) -> Bool {
+  any examine(tried, _) returned found {
+    found is some(finding)
+      and finding.kind == kind
+      and best.ticks == finding.tick + 1
+      and is_part_of(best, tried)
+      and keeps_used(best, tried, finding)
+  }
+}
+
+spec fn keeps_used(best: Plan, tried: Plan, finding: Finding) -> Bool {
+  every at, step in tried.steps {
+    if finding.used.has(at) { best.steps.has(step) }
+  }
+}
+
+// True if, for each step from `first` on, the plan was tried without it and lost the violation.
+spec fn are_needed(best: Plan, first: Int, kind: Kind) -> Bool {
+  every at in max(first, 0)..best.steps.size {
+    any examine(tried, _) returned found {
+      tried.seeds == best.seeds
+        and tried.ticks == best.ticks
+        and tried.steps == best.steps.without(at)
+        and found?.kind != kind
+    }
+  }
 }
 
 fn without(whole: Plan, start: Size, end: Size) -> Plan {
@@ -65,7 +109,8 @@ fn kind_of(violation: Violation) -> Kind {
 
 // The same run, without the ticks after its failure or the steps that did nothing.
 fn trimmed(shown: Plan, finding: Finding) -> Plan {
-  claim is_part_of(result, shown)
+  claim is_part_of(result, shown) and result.steps.size <= shown.steps.size
+  claim keeps_used(result, shown, finding)
 
   var steps = List<plan.Step>()
   for at, step in shown.steps {
