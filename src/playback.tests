@@ -1,4 +1,6 @@
 import json
+import ./erratic
+import ./history { Action }
 import ./protocol { Outgoing, Output }
 import ./run { Reply, Run }
 
@@ -59,4 +61,71 @@ test "nodes start with the plan's seeds, and restart in the plan's order" {
   )
   expect playback.agenda(0).starts == [Start { node: 0, seed: 7 }, Start { node: 1, seed: 8 }]
   expect playback.agenda(1).starts == [Start { node: 1, seed: 4 }, Start { node: 0, seed: 5 }]
+}
+
+type Few = Size where it <= 2
+
+type Drawn =
+  | next_tick
+  | heal
+  | isolate(Few)
+  | restart(Few, seed: u32)
+  | submit(Few)
+  | kill(Few, Few)
+  | drop(Few, Few, Few)
+  | delay(Few, Few, Few)
+  | reorder(Few, Few, Few)
+  | duplicate(Few, Few, Few)
+
+fn words(drawn: Drawn) -> Text? {
+  match drawn {
+    :next_tick => none
+    :heal => "heal"
+    :isolate(node) => "partition n{node} | n{(node + 1) % 3} n{(node + 2) % 3}"
+    :restart(node, seed) => "restart n{node} {seed}"
+    :submit(node) => "submit n{node} a"
+    :kill(node, count) => "kill n{node} {count}"
+    :drop(from, to, skip) => "drop n{from} n{to} {skip + 1}"
+    :delay(from, to, skip) => "delay n{from} n{to} {skip + 1} 2"
+    :reorder(from, to, skip) => "reorder n{from} n{to} {skip + 1} 2"
+    :duplicate(from, to, skip) => "duplicate n{from} n{to} {skip + 1} 2"
+  }
+}
+
+// A step that clashes with an earlier one moves on to the next tick.
+fn plan_of(steps: [Drawn]) -> Plan {
+  var text = "seeds 1 2 3\nticks {steps.size + 4}\n", tick = 0
+  for drawn in steps {
+    line = words(drawn) else {
+      tick += 1
+      continue
+    }
+
+    _ = plan.read("{text}{tick} {line}\n") catch _ { tick += 1 }
+    text.add("{tick} {line}\n")
+  }
+
+  plan.read(text)
+}
+
+fn is_from_step(action: Action) -> Bool {
+  match action {
+    :partitioned(_) | :healed | :restarted(_) | :killed(_) | :submitted(_, _) => true
+    :sent(_, fate) => fate is not :on_time | :dropped(:sender_killed)
+    else => false
+  }
+}
+
+test "in any plan, each used step leaves one event, and the others change nothing" (
+  steps: List<Drawn>,
+) {
+  whole = plan_of(steps)
+  state = erratic.play(Run.of_plan(whole), whole.ticks, rarity: 1 << 40)
+  :planned(playback) = state.source else panic("it's a plan's run")
+  expect state.failure() is none
+  expect state.history.events.count(event => is_from_step(event.action)) == playback.used.size
+
+  used = Plan { ..whole, steps: playback.used.keys().sorted().map(at => whole.steps[at]) }
+  expect erratic.play(Run.of_plan(used), used.ticks, rarity: 1 << 40).history.events
+    == state.history.events
 }

@@ -315,3 +315,13 @@ for line in $(seq 3 "$(wc -l <short.plan)"); do
   "$PROGRAM" play a.plan "$PROGRAM" sample-node --bug count-twice >out || [ $? = 1 ]
   [ "$(grep -c 'committed logs first differ' out)" = 0 ]
 done
+
+# A long plan, of about 200,000 steps, is played and shrunk.
+awk 'BEGIN {
+  print "seeds 1 2 3\nticks 2010"
+  for (tick = 0; tick < 2000; tick++)
+    for (number = 1; number <= 100; number++) print tick, "drop n2 n2", number
+  print "2001 submit n0 c1\n2002 submit n1 c2"
+}' >a.plan
+check 0 shrink a.plan sh chat.sh
+printf 'seeds 1 2 3\nticks 2003\n2001 submit n0 c1\n2002 submit n1 c2\n' | diff out -
