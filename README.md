@@ -37,11 +37,45 @@ Options go before the node's command:
 | `--nodes N` | 5 | The size of the cluster. |
 | `--ticks N` | 2000 | The length of a run. Its history stays in memory, at about 4 KB a tick for five sample nodes. |
 | `--without FAULT` | | Leaves out `drop`, `delay`, `reorder`, `duplicate`, `partition` or `kill`. It can be repeated. |
+| `--save FILE` | | Writes the [plan](#plans) of the run that failed. If every run passes, FILE is untouched. |
 | `--log DETAIL` | `nothing` | `faults` logs each fault, dropped message and report to stderr. `everything` adds all other events. |
 | `--timeout DURATION` | 10s | The real time that a node has to finish a tick. |
 | `--max-output MB` | 16 | The most that a node may write in a tick. |
 
-It exits with 0 if every run passed, 1 for a violation, 2 if it couldn't do the check, and 3 if a node crashed, hung or broke the protocol.
+It exits with 0 if every run passed, 1 for a violation, 2 if it couldn't do the check or save the plan, and 3 if a node crashed, hung or broke the protocol.
+
+## Plans
+
+A plan lists a run's faults and submits. Save one from a failure, shrink it, and keep it as a regression test:
+
+    tmp/leadercheck run --seed 4 --save long.plan tmp/leadercheck sample-node --bug count-twice
+    tmp/leadercheck shrink long.plan tmp/leadercheck sample-node --bug count-twice >short.plan
+    tmp/leadercheck play short.plan tmp/leadercheck sample-node --bug count-twice
+
+Or write one by hand. `seeds` has each node's first seed, from 0 to 4294967295, and `ticks` is the run's length. Each later line is a step, which begins with its tick. Blank lines and lines that start with `#` are ignored.
+
+    seeds 11 22 33
+    ticks 40
+    3 submit n0 e1
+    4 drop n0 n2 1
+    9 kill n1 2
+    12 restart n1 99
+
+| Step | | It's unused if |
+|-|-|-|
+| `submit n0 e1` | Gives n0 an entry of letters and digits. | n0 is down |
+| `drop n0 n2 1` | Loses the first message that n0 sends to n2 in that tick. | that message isn't sent, or is lost to a kill |
+| `delay n0 n2 1 6` | Delays that message by 6 ticks. `reorder` and `duplicate` are written likewise. A lag is at least 1. | the same |
+| `partition n0 n2 \| n1` | Names each node once, across two or more sides. | |
+| `heal` | Ends the partition. | there's none |
+| `kill n1 2` | Lets out n1's first two lines of that tick, or more to keep a report. | n1 is down |
+| `restart n1 99` | Starts n1 with the seed 99. | n1 is up |
+
+Steps go in the order of their ticks. Within a tick, the network changes first, and then come restarts, arrivals, submits, and each node's output and kill. Restarts and submits follow the plan's order. A tick may have one network change, one fault for each message, and one kill and one restart of each node. A plan that's wrong is refused before any node starts, with its line number and exit code 2.
+
+`play [OPTIONS] PLAN PROGRAM...` runs a plan, with no other faults or submits. It takes `--log`, `--timeout` and `--max-output`, which go before PLAN. It reports and exits as `run` does, and a passing line says how many steps were unused. An unused step leaves no event.
+
+`shrink [OPTIONS] PLAN PROGRAM...` takes `--timeout` and `--max-output`. It prints a plan that has the same seeds and the same kind of violation (two leaders, or diverged logs), and ends with its failing tick. Deleting any one of its steps loses that kind of violation, though a shorter plan may exist. A try that ends in a broken node shows none. It exits with 0, or with 2 if PLAN shows no violation. It plays the plan many times, so the nodes have to repeat themselves, and should exit when their input ends. The example above takes a few seconds.
 
 ## Writing a node
 
@@ -70,7 +104,7 @@ A kill can come between two lines of a tick's output, and the sends and saves af
 
 ## What's proved
 
-The proofs start from the lines that were read from the nodes in a tick, once they're decoded, and end at the verdict and at the inputs that are to be written to each node.
+The proofs start from the lines that were read from the nodes in a tick, once they're decoded, and end at the verdict and at the inputs that are to be written to each node. They hold for a seed and for any plan.
 
 About the verdict:
 
@@ -88,7 +122,13 @@ About messages, where partitions, kills and drops are those in the run's history
 - The relay holds the very message that it was sent, which falls due at the tick that its fate and any delay on its link give. A duplicated message comes around once more, and no other does.
 - In each tick, every message that's due is given to its node, unless a partition cuts it off or the node is down.
 
-The proofs don't say that a tick ends, or that it can't panic. The compiler also checks that the schedule, and the code that plays a tick, use no clock, outside randomness or other input besides the nodes' replies.
+About plans:
+
+- A plan that's accepted has its steps in the order of their ticks, inside the run, and for nodes that exist. No tick has two network changes, two faults for one message, or two kills or two restarts of one node.
+- Given a kill's count, the function that cuts a node's output lets out just that many lines, or all of them if there are fewer, unless it takes more to keep a report.
+- A shrunk plan has the given plan's seeds, and no step that the given plan lacks. It's cut from a try that was found to have the same kind of violation, and has that try's failing tick and all of its used steps. For each step that it keeps, it was tried without that step, and that kind wasn't found. Running a try and reading its outcome are only tested.
+
+The proofs don't say that a tick ends, or that it can't panic. The compiler also checks that the schedule, a plan's playback, and the code that plays a tick, use no clock, outside randomness or other input besides the nodes' replies.
 
 ## What's only tested
 
@@ -97,6 +137,8 @@ The proofs don't say that a tick ends, or that it can't panic. The compiler also
 - That a run has just the faults that its seed planned, whatever the nodes write, and that a seed repeats a whole run.
 - That the relay is given the current tick, and the fate that's in the history, and that a run delivers a message at no other ticks than those give.
 - That the options printed with a failure replay it.
+- That a plan's words are read as they're meant, that a good plan is accepted, and that a run carries out just its steps and counts the unused ones.
+- That a saved plan plays exactly the events of its run, and that a shrunk plan keeps its steps in order and shows its violation when it's played.
 - That a restarted node gets back what it saved, and that a node is only blamed for what it did, even if the checker is suspended.
 - The exit code, the wording of the report, and the log.
 - That each of the sample node's four bugs is caught.
