@@ -35,9 +35,7 @@ pub type History {
       event.action is :led(leader, led) and leader == node and led == term
     }
   }
-  claim every log in @logs.by_node {
-    every at, entry in log { was_committed(@events, at + 1, entry) }
-  }
+  claim every index, entry in @logs.by_index { was_committed(@events, index, entry) }
   // Nobody is accused without two reports that show it.
   claim if @violation is some(violation) { has_conflict(@events, violation) }
   // A divergence is named at the first index where there is one.
@@ -69,9 +67,9 @@ pub fn History.record(edit self, tick: Tick, take action: Action) {
 spec fn is_known(action: Action, leaders: Leaders, logs: Logs) -> Bool {
   match action {
     :led(node, term) => leaders.by_term.get(term) == node
-    :committed(node, start, entries) => node < logs.by_node.size
-      and start - 1 + entries.size <= logs.by_node[node].size
-      and every at, entry in entries { logs.by_node[node][start - 1 + at] == entry }
+    :committed(node, start, entries) => node < logs.highest.size
+      and start - 1 + entries.size <= logs.highest[node]
+      and every at, entry in entries { logs.by_index.get(start + at) == entry }
     else => true
   }
 }

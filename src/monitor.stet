@@ -9,29 +9,6 @@ pub type Index = Int where it >= 1
 // What two reports disagree about.
 pub type Violation = two_leaders(term: Int) | diverged(index: Index)
 
-// Returns the position of the first entry where two logs differ, counting from 0, or none if the
-// shorter is a prefix of the longer.
-pub fn first_difference(a: [Text], b: [Text]) -> Size? {
-  claim (result is none) == agree(a, b)
-  claim if result is some(at) { differ_first_at(a, b, at) }
-
-  for at in 0..min(a.size, b.size) {
-    if a[at] != b[at] { return at }
-  }
-
-  none
-}
-
-spec fn agree(a: [Text], b: [Text]) -> Bool {
-  every at in 0..min(a.size, b.size) { a[at] == b[at] }
-}
-
-spec fn differ_first_at(a: [Text], b: [Text], at: Int) -> Bool {
-  0 <= at < min(a.size, b.size)
-    and a[at] != b[at]
-    and every earlier in 0..at { a[earlier] == b[earlier] }
-}
-
 // Who has led each term. `accepted` is every report that raised no alarm, as (term, node).
 pub type Leaders {
   pub readonly by_term: Map<Int, Node> = Map(),
@@ -58,54 +35,72 @@ pub fn Leaders.report(edit self, node: Node, term: Int) -> Violation? {
   none
 }
 
-// The entries that each node has reported as committed. A restart doesn't clear a node's log, so a
-// node is also held to what it said before it was killed.
-pub type Logs { pub readonly by_node: List<List<Text>> }
-  // No divergence goes unnoticed.
-  claim every a in 0..@by_node.size {
-    every b in 0..@by_node.size { agree(@by_node[a], @by_node[b]) }
+// Compares `entries`, the first of them at `start`, with the `known` ones. Returns the first index
+// where they differ, or none if they agree wherever both have an entry.
+pub fn first_difference(known: Map<Int, Text>, start: Index, entries: [Text]) -> Index? {
+  claim (result is none) == agree(known, start, entries)
+  claim if result is some(index) { differ_first_at(known, start, entries, index) }
+
+  for at, entry in entries {
+    if known.get(start + at) is some(other) and other != entry { return start + at }
   }
 
-pub fn Logs.new(node_count: Size) -> Logs {
-  claim result.by_node.size == node_count and every log in result.by_node { log.is_empty() }
+  none
+}
 
-  Logs { by_node: List.filled(node_count, List<Text>()) }
+spec fn agree(known: Map<Int, Text>, start: Int, entries: [Text]) -> Bool {
+  every at, entry in entries {
+    if known.get(start + at) is some(other) { other == entry }
+  }
+}
+
+spec fn differ_first_at(known: Map<Int, Text>, start: Int, entries: [Text], index: Int) -> Bool {
+  start <= index < start + entries.size
+    and known.get(index) is some(other)
+    and other != entries[index - start]
+    and agree(known, start, entries[..index - start])
+}
+
+// What the nodes have reported as committed. Their logs agree, so each entry is kept once. A
+// restart clears nothing, so a node is also held to what it said before it was killed.
+pub type Logs {
+  pub readonly by_index: Map<Int, Text> = Map(),
+  // For each node, the highest index that it has committed, or 0.
+  pub readonly highest: List<Int>,
+}
+
+pub fn Logs.new(node_count: Size) -> Logs {
+  claim result.by_index.is_empty() and result.highest.size == node_count
+  claim every index in result.highest { index == 0 }
+
+  Logs { highest: List.filled(node_count, 0) }
 }
 
 // The highest index that a report from this node may start at without leaving a gap.
-pub fn Logs.next_index(self, node: Node) -> Index { @by_node[node].size + 1 }
+pub fn Logs.next_index(self, node: Node) -> Index { @highest[node] + 1 }
 
 // Takes a node's report that it committed `entries`, the first of them at `index`.
 pub fn Logs.report(edit self, node: Node, index: Index, entries: [Text]) -> Violation? {
-  require node < @by_node.size, index <= @next_index(node)
-  spec logs = old @by_node
-  spec reported = logs[node][..index - 1] + entries
+  require node < @highest.size, index <= @next_index(node)
+  spec known = old @by_index
 
-  claim (result is none) == every log in logs { agree(log, reported) }
+  claim (result is none) == agree(known, index, entries)
   claim if result is some(violation) {
-    violation is :diverged(at) and any log in logs { differ_first_at(log, reported, at - 1) }
+    violation is :diverged(at) and differ_first_at(known, index, entries, at)
   }
 
   // The logs hold all that has been accepted, and nothing else.
-  claim @by_node.size == logs.size
-  claim every other in 0..logs.size {
-    @by_node[other]
-      == if result is none and other == node and reported.size > logs[node].size {
-        reported
+  claim every at: Int {
+    @by_index.get(at)
+      == if result is none and index <= at < index + entries.size {
+        some(entries[at - index])
       } else {
-        logs[other]
+        known.get(at)
       }
   }
 
-  // The logs already agree before `index`, so only the rest is compared.
-  start = index - 1
-  for log in @by_node {
-    if start < log.size and first_difference(log[start..], entries) is some(offset) {
-      return :diverged(index + offset)
-    }
-  }
-
-  known = @by_node[node].size - start
-  if known < entries.size { @by_node[node].extend(entries[known..]) }
+  if first_difference(@by_index, index, entries) is some(at) { return :diverged(at) }
+  for at, entry in entries { _ = @by_index.get_or_insert(index + at, entry) }
+  @highest[node] = max(@highest[node], index - 1 + entries.size)
   none
 }

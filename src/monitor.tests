@@ -1,6 +1,9 @@
-expect first_difference([], ["a"]) is none
-expect first_difference(["a", "b", "c"], ["a", "b"]) is none
-expect first_difference(["a", "b", "c"], ["a", "x", "y"]) == 1
+const abc: Map<Int, Text> = Map.of_pairs([(1, "a"), (2, "b"), (3, "c")])
+
+expect first_difference(Map(), 1, ["a"]) is none
+expect first_difference(abc, 1, ["a", "b"]) is none
+expect first_difference(abc, 1, ["a", "x", "y"]) == 2
+expect first_difference(abc, 3, ["c", "d"]) is none
 
 test "a term has one leader, who may say so again" {
   var leaders = Leaders.new()
