@@ -93,7 +93,8 @@ A node is any program that reads and writes one JSON object on each line. Its st
 | `{"type":"send","to":1,"body":"hi"}` | Sends any JSON value. |
 | `{"type":"save","key":"term","value":3}` | Keeps any JSON value across restarts. Use this in place of files. |
 | `{"type":"leader","term":3}` | It has become leader. |
-| `{"type":"commit","index":1,"entries":["e1","e2"]}` | It has committed these values, the first at `index`. It may repeat entries, as after a restart, but can't skip one. |
+| `{"type":"commit","index":1,"entries":["e1","e2"]}` | It has committed these values, the first at `index`. It may repeat entries, as after a restart, but can't skip one: `index` is at most one more than the highest that it has committed or installed, before or since a restart. |
+| `{"type":"snapshot","index":3}` | It has installed a snapshot up to and including `index`, a whole number from 1 to 2^56. It needn't commit those entries, and they aren't counted or compared unless it does. |
 | `{"type":"done","tick":7}` | It has finished the tick. Flush the output, and wait for more input. |
 
 Ticks are the only time there is. A message takes one tick unless it's held back, so an election timeout of 10 to 20 ticks works well. A run replays exactly if the nodes count ticks in place of reading a clock, take their random numbers from `seed`, and write nothing between a `done` and their next input, where it could race with a kill.

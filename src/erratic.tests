@@ -3,7 +3,7 @@
 import json
 import random
 import ./monitor { Node }
-import ./protocol { Commit, Leader, Outgoing, Output, Save }
+import ./protocol { Commit, Leader, Outgoing, Output, Save, Snapshot }
 import ./run { Reply, Run }
 
 // One line in `rarity` may break a rule, and one reply in ten times that is a crash.
@@ -51,11 +51,12 @@ fn draw_lines(edit mind: random.Rng, node: Node, node_count: Size, rarity: Size)
 fn draw_line(edit mind: random.Rng, node: Node, node_count: Size, rarity: Size) -> Output {
   is_wild = mind.below(rarity) == 0
   value = json.encode_raw(mind.below(100))
-  match mind.below(8) {
+  match mind.below(9) {
     0 => :leader(Leader { term: if is_wild { 0 } else { node } })
     1 => :commit(Commit { index: 1, entries: [json.encode_raw(is_wild)] })
     2 if is_wild => :send(Outgoing { to: node_count, body: value })
     2 | 3 => :save(Save { key: "k", value })
+    4 => :snapshot(Snapshot { index: mind.below(5) + 1 })
     else => :send(Outgoing { to: mind.below(node_count), body: value })
   }
 }

@@ -44,6 +44,7 @@ fn entry(action: history.Action) -> (logging.Level, LogLine, Fields) {
       "committed",
       of_node(node, [("index", "{index}"), ("entries", as_json("[{entries.join(",")}]"))]),
     )
+    :installed(node, index) => (:info, "snapshot", of_node(node, [("index", "{index}")]))
     :sent(message, :on_time) => (:debug, "sent", of_message(message))
     :delivered(message) => (:debug, "delivered", of_message(message))
     :submitted(node, text) => (:debug, "submitted", of_node(node, [("entry", "{text}")]))

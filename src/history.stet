@@ -1,6 +1,6 @@
 // The events of a run, the verdict on them, and the search for the shortest stretch of them that
 // shows a violation.
-import ./monitor { Index, Leaders, Logs, Node, Violation }
+import ./monitor { Index, Leaders, Logs, Node, SnapshotIndex, Violation }
 import ./relay { DropReason, Fate, Message, Partition, Tick }
 
 pub data Event { tick: Tick, action: Action }
@@ -18,6 +18,7 @@ pub type Action =
   | save_lost(Node, key: Text)
   | led(Node, term: Int)
   | committed(Node, Index, entries: List<Text>)
+  | installed(Node, SnapshotIndex)
 
 // A report is judged as it's recorded, so none can be in the history without being checked.
 pub type History {
@@ -58,6 +59,10 @@ pub fn History.record(edit self, tick: Tick, take action: Action) {
   @violation = match action {
     :led(node, term) => @leaders.report(node, term)
     :committed(node, index, entries) => @logs.report(node, index, entries)
+    :installed(node, index) => {
+      @logs.install(node, index)
+      none
+    }
     else => none
   }
 

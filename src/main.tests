@@ -79,6 +79,17 @@ test "a report that follows the last done is logged" {
   })
 }
 
+test "a snapshot is logged with its run's seed, and commits nothing" {
+  with_tool(() => {
+    Exec.register_once("node", node(answer_late(0, `{"type":"snapshot","index":3}` + "\n")))
+    expect run_command("run --seed 1 --nodes 1 --ticks 1 --without kill --log faults node")
+      == CommandResult {
+        stdout: "seed 1: ok, but nothing was committed (0 elections won, 0 entries committed, 0 partitions, 0 kills, 0 of 0 messages dropped)\n",
+        stderr: "info: snapshot seed=1 tick=0 node=n0 index=3\n",
+      }
+  })
+}
+
 test "a commit that follows the last done is compared" {
   (entry, exit_code, outcome) = each(
     ("a", 0, "seed 1: ok (0 elections won, 1 entry committed,"),

@@ -6,6 +6,9 @@ pub type Node = Size
 // A position in a log. The first entry has index 1.
 pub type Index = Int where it >= 1
 
+// The last index that a snapshot covers.
+pub type SnapshotIndex = Int where 1 <= it <= 1 << 56
+
 // What two reports disagree about.
 pub type Violation = two_leaders(term: Int) | diverged(index: Index)
 
@@ -65,7 +68,7 @@ spec fn differ_first_at(known: Map<Int, Text>, start: Int, entries: [Text], inde
 // restart clears nothing, so a node is also held to what it said before it was killed.
 pub type Logs {
   pub readonly by_index: Map<Int, Text> = Map(),
-  // For each node, the highest index that it has committed, or 0.
+  // For each node, the highest index that it has committed or installed, or 0.
   pub readonly highest: List<Int>,
 }
 
@@ -78,6 +81,11 @@ pub fn Logs.new(node_count: Size) -> Logs {
 
 // The highest index that a report from this node may start at without leaving a gap.
 pub fn Logs.next_index(self, node: Node) -> Index { @highest[node] + 1 }
+
+// Takes a node's report that it installed a snapshot, whose entries it then needn't commit.
+pub fn Logs.install(edit self, node: Node, index: SnapshotIndex) {
+  @highest[node] = max(@highest[node], index)
+}
 
 // Takes a node's report that it committed `entries`, the first of them at `index`.
 pub fn Logs.report(edit self, node: Node, index: Index, entries: [Text]) -> Violation? {

@@ -37,3 +37,25 @@ test "a node can't take back its own entry" {
   expect logs.report(0, 1, ["a", "b"]) is none
   expect logs.report(0, 2, ["x"]) == :diverged(2)
 }
+
+test "a snapshot only raises where its own node's commits may start" {
+  var logs = Logs.new(2)
+  logs.install(0, 4)
+  logs.install(0, 2)
+  expect logs.next_index(0) == 5 and logs.next_index(1) == 1 and logs.by_index.is_empty()
+  expect logs.report(0, 1, ["a"]) is none and logs.next_index(0) == 5
+  expect logs.report(0, 4, ["d", "e"]) is none and logs.next_index(0) == 6
+}
+
+test "entries after a snapshot are compared, even if nobody has committed those before them" {
+  var logs = Logs.new(2)
+  logs.install(0, 2)
+  expect logs.report(0, 3, ["c", "d"]) is none
+  expect logs.report(1, 1, ["a", "b", "c", "x"]) == :diverged(4)
+}
+
+test "an entry that a node commits below its snapshot is compared" {
+  var logs = Logs.new(2)
+  logs.install(0, 9)
+  expect logs.report(1, 1, ["a", "b"]) is none and logs.report(0, 2, ["x"]) == :diverged(2)
+}

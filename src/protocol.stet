@@ -1,6 +1,6 @@
 // The lines of JSON that pass between the checker and a node. README.md describes them.
 import json { Json, RawJson }
-import ./monitor { Index, Node }
+import ./monitor { Index, Node, SnapshotIndex }
 import ./relay { Tick }
 
 // From the checker to a node.
@@ -14,12 +14,19 @@ pub data Time { tick: Tick }
 pub Input is Json { tag = :member("type") }
 
 // From a node to the checker.
-pub type Output = send(Outgoing) | save(Save) | leader(Leader) | commit(Commit) | done(Time)
+pub type Output =
+  | send(Outgoing)
+  | save(Save)
+  | leader(Leader)
+  | commit(Commit)
+  | snapshot(Snapshot)
+  | done(Time)
 
 pub data Outgoing { to: Node, body: RawJson }
 pub data Save { key: Text, value: RawJson }
 pub data Leader { term: Int }
 pub data Commit { index: Index, entries: List<RawJson> }
+pub data Snapshot { index: SnapshotIndex }
 
 pub Output is Json { tag = :member("type") }
 

@@ -51,7 +51,21 @@ test "a line that's malformed or out of range is refused" {
     `{"type":"send","to":-1,"body":0}`,
     `{"type":"commit","index":0,"entries":[]}`,
     `{"type":"commit","index":1}`,
+    `{"type":"snapshot"}`,
   )
 
   expect read_output(line) fails json.Error { .. }
+}
+
+fn snapshot_line(index: Str) -> Text { "\{\"type\":\"snapshot\",\"index\":{index}}" }
+
+test "a snapshot's index is a whole number from 1 to 2^56" {
+  (spelling, index) = each(("1", 1), ("3.0", 3), ("72057594037927936", 1 << 56))
+  expect read_output(snapshot_line(spelling)) is :snapshot(snapshot) and snapshot.index == index
+}
+
+test "any other index is refused" {
+  spelling =
+    each("0", "-1", "1.5", "3e0", "72057594037927937", "18446744073709551619", `"3"`, "null", "[3]")
+  expect read_output(snapshot_line(spelling)) fails json.Error { .. }
 }

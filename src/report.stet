@@ -139,6 +139,7 @@ fn describe(action: Action) -> Text {
     :led(node, term) => "n{node} is LEADER of term {term}"
     :committed(node, index, entries) =>
       "n{node} COMMITTED from index {index}: [{entries.join(",")}]"
+    :installed(node, index) => "n{node} installed a SNAPSHOT up to index {index}"
   }
 }
 

@@ -107,6 +107,7 @@ spec fn records(action: Action, node: Node, output: Output) -> Bool {
     (:committed(by, index, entries), :commit(commit)) => by == node
       and index == commit.index
       and if commit.normalized_entries() returns normalized { entries == normalized }
+    (:installed(by, index), :snapshot(snapshot)) => by == node and index == snapshot.index
     (:sent(message, _), :send(outgoing)) => message.from == node
       and message.to == outgoing.to
       and if outgoing.body.json() returns body { message.body == body }
@@ -382,15 +383,15 @@ fn Run.take_reply(edit self, node: Node, reply: Reply, kill_point: KillPoint?) {
 fn count_before_kill(outputs: [Output], on_time: Size, point: KillPoint) -> Size {
   require on_time <= outputs.size
   claim result <= outputs.size
-  claim every output in outputs[result..] { output is not :leader(_) | :commit(_) }
+  claim every output in outputs[result..] { output is not :leader(_) | :commit(_) | :snapshot(_) }
 
   // A kill after a number of lines lets out just those, unless it takes more to keep a report.
   claim if point is :after(count) {
     result == min(count, outputs.size)
-      or (result > count and outputs[result - 1] is :leader(_) | :commit(_))
+      or (result > count and outputs[result - 1] is :leader(_) | :commit(_) | :snapshot(_))
   }
 
-  last_report = outputs.find_last_where(output => output is :leader(_) | :commit(_))
+  last_report = outputs.find_last_where(output => output is :leader(_) | :commit(_) | :snapshot(_))
   earliest = if last_report is some(at) { at + 1 } else { 0 }
   match point {
     :after(count) => max(earliest, min(count, outputs.size))
@@ -425,6 +426,7 @@ fn Run.take_output(edit self, node: Node, output: Output, was_killed: Bool = fal
     :leader(leader) => @history.record(@now, :led(node, leader.term))
     :commit(commit) =>
       @history.record(@now, :committed(node, commit.index, commit.normalized_entries()))
+    :snapshot(snapshot) => @history.record(@now, :installed(node, snapshot.index))
     :done(_) => panic("a reply ends before its done")
   }
 }

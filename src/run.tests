@@ -1,4 +1,4 @@
-import ./protocol { Commit, Leader, Save }
+import ./protocol { Commit, Leader, Save, Snapshot }
 import ./schedule { FaultKind }
 
 fn calm_run() -> Run {
@@ -10,6 +10,8 @@ fn led(term: Int) -> Output { :leader(Leader { term }) }
 fn committed(index: monitor.Index, entries: [Str]) -> Output {
   :commit(Commit { index, entries: entries.map(entry => json.encode_raw(entry)) })
 }
+
+fn installed(index: monitor.SnapshotIndex) -> Output { :snapshot(Snapshot { index }) }
 
 fn sent(to: Node, body: Str) -> Output { :send(Outgoing { to, body: json.encode_raw(body) }) }
 
@@ -74,6 +76,11 @@ test "a kill after a number of lines lets those out, or more to keep a report" {
   expect List.filled_by(6, count => count_before_kill(outputs, on_time, :after(count)))
     == [2, 2, 2, 3, 4, 4]
   expect count_before_kill(outputs[2..], 2, :after(0)) == 0
+}
+
+test "a kill keeps a snapshot, and what came before it" (point: KillPoint) {
+  outputs = [sent(0, "a"), installed(3), sent(0, "b")]
+  expect count_before_kill(outputs, each(0..=3), point) >= 2
 }
 
 // Each node writes to every node in every tick, and then saves the tick. A body names its sender,

@@ -70,7 +70,7 @@ fn writer(action: Action) -> Node? {
   match action {
     :sent(_, :dropped(:sender_killed)) | :save_lost(_, _) => none
     :sent(message, _) => message.from
-    :saved(node, _, _) | :led(node, _) | :committed(node, _, _) => node
+    :saved(node, _, _) | :led(node, _) | :committed(node, _, _) | :installed(node, _) => node
     :partitioned(_) | :healed | :restarted(_) | :killed(_) | :submitted(_, _) => none
     :delivered(_) | :dropped(_, _) => none
   }
