@@ -214,3 +214,63 @@ test "each message arrives at the ticks that its fate on record gives" (seed: u6
 
   expect seen == expected.sorted()
 }
+
+type Few = Size where it <= 2
+type FewEntries = List<Few> where it.size <= 4
+type Low = Int where 1 <= it <= 12
+
+// A `skip` leaves a gap of one, and a commit starts `back` below that. An entry of 0 is "x", and
+// any other is named for its index, so that most of them agree.
+type Move = snapshot(Low) | top_snapshot | commit(back: Low, FewEntries) | skip
+
+// A plain model of the rules, which keeps each commit's (index, entry) pairs in one list.
+test "commits and snapshots are judged as a plain model judges them, across restarts" (
+  moves: List<(Few, Move)>,
+) {
+  // Every node is killed in every tick, as early as it can be.
+  var text = "seeds 1 2 3\nticks {moves.size + 1}\n"
+  for tick in 0..moves.size {
+    for node in 0..3 {
+      text.add("{tick} restart n{node} 1\n{tick} kill n{node} 0\n")
+    }
+  }
+
+  var run = Run.of_plan(plan.read(text))
+  var reached: [List<Int>; 3] = [[0], [0], [0]], said = List<(Int, Text)>()
+  for (node, move) in moves {
+    allowed = (reached[node].max() else panic("it has a 0")) + 1
+    var outputs: [List<Output>; 3] = [[], [], []], expected: Failure? = none
+    match move {
+      :snapshot(index) => {
+        outputs[node].push(installed(index))
+        reached[node].push(index)
+      }
+      :top_snapshot => {
+        outputs[node].push(installed(1 << 56))
+        reached[node].push(1 << 56)
+      }
+      :skip => {
+        outputs[node].push(committed(allowed + 1, ["x"]))
+        expected = :broken_node(node, "committed index {allowed + 1} before index {allowed}")
+      }
+      :commit(back, kinds) => {
+        start = max(allowed + 1 - back, 1)
+        pairs = List.filled_by(kinds.size, at => {
+          (start + at, if kinds[at] == 0 { "x" } else { "e{start + at}" })
+        })
+
+        outputs[node].push(committed(start, pairs.map(pair => pair.1[..])))
+        clash =
+          pairs.first_where(pair => said.any(other => other.0 == pair.0 and other.1 != pair.1))
+        if clash is some(pair) { expected = :violation(:diverged(pair.0)) }
+        reached[node].append(pairs.map(pair => pair.0))
+        said.append(pairs)
+      }
+    }
+
+    run.play(outputs)
+    expect run.failure() == expected
+    if expected is not none { return }
+    expect run.history.logs.by_index.size == Set.of(said.map(pair => pair.0)).size
+  }
+}
