@@ -37,6 +37,10 @@ pub type History {
     }
   }
   claim every index, entry in @logs.by_index { was_committed(@events, index, entry) }
+  // Only a node's own reports decide where its commits may start.
+  claim if @violation is none {
+    every node, index in @logs.highest { index == highest_reported(@events, node) }
+  }
   // Nobody is accused without two reports that show it.
   claim if @violation is some(violation) { has_conflict(@events, violation) }
   // A divergence is named at the first index where there is one.
@@ -76,6 +80,22 @@ spec fn is_known(action: Action, leaders: Leaders, logs: Logs) -> Bool {
       and start - 1 + entries.size <= logs.highest[node]
       and every at, entry in entries { logs.by_index.get(start + at) == entry }
     else => true
+  }
+}
+
+// The highest index that a node has committed or installed in these events, or 0.
+pub spec fn highest_reported(events: [Event], node: Int) -> Int {
+  claim every event in events {
+    if event.action is :installed(by, index) and by == node { index <= result }
+  }
+
+  last = events.last() else return 0
+  earlier = highest_reported(events[..events.size - 1], node)
+  match last.action {
+    :installed(by, index) if by == node => max(earlier, index)
+    :committed(by, start, entries) if by == node and entries.size > 0 =>
+      max(earlier, start + entries.size - 1)
+    else => earlier
   }
 }
 

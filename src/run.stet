@@ -352,6 +352,11 @@ fn Run.take_reply(edit self, node: Node, reply: Reply, kill_point: KillPoint?) {
       and are_recorded(node, reply.outputs + reply.late, @history.events, old @history.events.size)
   }
 
+  // A node is never blamed for skipping the entries in a snapshot, even one in this very reply.
+  claim if (old self).is_sound() and @broken is not none and reply.trouble is none {
+    is_fair_blame(self, node, reply.outputs + reply.late, old @history.events.size)
+  }
+
   outputs = reply.outputs + reply.late
   lived = if kill_point is some(point) {
     count_before_kill(outputs, reply.outputs.size, point)
@@ -374,6 +379,21 @@ fn Run.take_reply(edit self, node: Node, reply: Reply, kill_point: KillPoint?) {
   if kill_point is not none {
     @down.add(node)
     @history.record(@now, :killed(node))
+  }
+}
+
+// True if the events from `since` on are the node's first outputs, and its next is a message to
+// nobody, or a commit that skips an entry which none of its snapshots holds.
+spec fn is_fair_blame(run: Run, node: Node, outputs: [Output], since: Int) -> Bool {
+  events = run.history.events
+  taken = events.size - since
+  refused = outputs.get(taken) else return false
+  are_recorded(node, outputs[..taken], events, since) and match refused {
+    :send(outgoing) => outgoing.to >= run.node_count()
+    :commit(commit) => every event in events {
+      if event.action is :installed(by, index) and by == node { commit.index > index + 1 }
+    }
+    else => false
   }
 }
 
@@ -401,6 +421,10 @@ fn count_before_kill(outputs: [Output], on_time: Size, point: KillPoint) -> Size
 }
 
 fn Run.protocol_breach(self, node: Node, output: Output) -> Text? {
+  claim if @history.violation is none and output is :commit(commit) {
+    (result is none) == (commit.index <= history.highest_reported(@history.events, node) + 1)
+  }
+
   next = @history.logs.next_index(node)
   match output {
     :send(outgoing) if outgoing.to >= @node_count() =>
