@@ -36,7 +36,9 @@ pub type History {
       event.action is :led(leader, led) and leader == node and led == term
     }
   }
-  claim every index, entry in @logs.by_index { was_committed(@events, index, entry) }
+  claim every index: Int {
+    if @logs.by_index.at(index) is some(entry) { was_committed(@events, index, entry) }
+  }
   // Only a node's own reports decide where its commits may start.
   claim if @violation is none {
     every node, index in @logs.highest { index == highest_reported(@events, node) }
@@ -78,7 +80,7 @@ spec fn is_known(action: Action, leaders: Leaders, logs: Logs) -> Bool {
     :led(node, term) => leaders.by_term.get(term) == node
     :committed(node, start, entries) => node < logs.highest.size
       and start - 1 + entries.size <= logs.highest[node]
-      and every at, entry in entries { logs.by_index.get(start + at) == entry }
+      and every at, entry in entries { logs.by_index.at(start + at) == entry }
     else => true
   }
 }

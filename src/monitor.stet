@@ -38,9 +38,32 @@ pub fn Leaders.report(edit self, node: Node, term: Int) -> Violation? {
   none
 }
 
+// Entries by their index. Snapshots can leave gaps of any size between them. Those before the first
+// gap are in a list, which is much faster than a map.
+pub type Entries { prefix: List<Text> = [], after_gap: Map<Int, Text> = Map() }
+  // No index is counted twice.
+  claim every index, _ in @after_gap { index > @prefix.size }
+
+pub fn Entries.count(self) -> Int { @prefix.size + @after_gap.size }
+
+// What claims use in place of `get`, since their numbers needn't fit in an Int.
+pub spec fn Entries.at(self, index: Int) -> Text? {
+  @prefix.get(index - 1) else @after_gap.get(index)
+}
+
+fn Entries.get(self, index: Int) -> read Text? {
+  if 1 <= index <= @prefix.size { @prefix[index - 1] } else { @after_gap.get(index) }
+}
+
+// Does nothing if the index already has an entry.
+fn Entries.add(edit self, index: Index, entry: Str) {
+  if @get(index) is not none { return }
+  if index == @prefix.size + 1 { @prefix.push(entry) } else { @after_gap[index] = entry }
+}
+
 // Compares `entries`, the first of them at `start`, with the `known` ones. Returns the first index
 // where they differ, or none if they agree wherever both have an entry.
-pub fn first_difference(known: Map<Int, Text>, start: Index, entries: [Text]) -> Index? {
+pub fn first_difference(known: Entries, start: Index, entries: [Text]) -> Index? {
   claim (result is none) == agree(known, start, entries)
   claim if result is some(index) { differ_first_at(known, start, entries, index) }
 
@@ -51,15 +74,15 @@ pub fn first_difference(known: Map<Int, Text>, start: Index, entries: [Text]) ->
   none
 }
 
-spec fn agree(known: Map<Int, Text>, start: Int, entries: [Text]) -> Bool {
+spec fn agree(known: Entries, start: Int, entries: [Text]) -> Bool {
   every at, entry in entries {
-    if known.get(start + at) is some(other) { other == entry }
+    if known.at(start + at) is some(other) { other == entry }
   }
 }
 
-spec fn differ_first_at(known: Map<Int, Text>, start: Int, entries: [Text], index: Int) -> Bool {
+spec fn differ_first_at(known: Entries, start: Int, entries: [Text], index: Int) -> Bool {
   start <= index < start + entries.size
-    and known.get(index) is some(other)
+    and known.at(index) is some(other)
     and other != entries[index - start]
     and agree(known, start, entries[..index - start])
 }
@@ -67,13 +90,13 @@ spec fn differ_first_at(known: Map<Int, Text>, start: Int, entries: [Text], inde
 // What the nodes have reported as committed. Their logs agree, so each entry is kept once. A
 // restart clears nothing, so a node is also held to what it said before it was killed.
 pub type Logs {
-  pub readonly by_index: Map<Int, Text> = Map(),
+  pub readonly by_index: Entries = Entries {},
   // For each node, the highest index that it has committed or installed, or 0.
   pub readonly highest: List<Int>,
 }
 
 pub fn Logs.new(node_count: Size) -> Logs {
-  claim result.by_index.is_empty() and result.highest.size == node_count
+  claim result.by_index.count() == 0 and result.highest.size == node_count
   claim every index in result.highest { index == 0 }
 
   Logs { highest: List.filled(node_count, 0) }
@@ -99,16 +122,16 @@ pub fn Logs.report(edit self, node: Node, index: Index, entries: [Text]) -> Viol
 
   // The logs hold all that has been accepted, and nothing else.
   claim every at: Int {
-    @by_index.get(at)
+    @by_index.at(at)
       == if result is none and index <= at < index + entries.size {
         some(entries[at - index])
       } else {
-        known.get(at)
+        known.at(at)
       }
   }
 
   if first_difference(@by_index, index, entries) is some(at) { return :diverged(at) }
-  for at, entry in entries { _ = @by_index.get_or_insert(index + at, entry) }
+  for at, entry in entries { @by_index.add(index + at, entry) }
   @highest[node] = max(@highest[node], index - 1 + entries.size)
   none
 }

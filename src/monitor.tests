@@ -1,6 +1,6 @@
-const abc: Map<Int, Text> = Map.of_pairs([(1, "a"), (2, "b"), (3, "c")])
+const abc = Entries { prefix: ["a", "b", "c"] }
 
-expect first_difference(Map(), 1, ["a"]) is none
+expect first_difference(Entries {}, 1, ["a"]) is none
 expect first_difference(abc, 1, ["a", "b"]) is none
 expect first_difference(abc, 1, ["a", "x", "y"]) == 2
 expect first_difference(abc, 3, ["c", "d"]) is none
@@ -42,7 +42,7 @@ test "a snapshot only raises where its own node's commits may start" {
   var logs = Logs.new(2)
   logs.install(0, 4)
   logs.install(0, 2)
-  expect logs.next_index(0) == 5 and logs.next_index(1) == 1 and logs.by_index.is_empty()
+  expect logs.next_index(0) == 5 and logs.next_index(1) == 1 and logs.by_index.count() == 0
   expect logs.report(0, 1, ["a"]) is none and logs.next_index(0) == 5
   expect logs.report(0, 4, ["d", "e"]) is none and logs.next_index(0) == 6
 }
@@ -58,4 +58,12 @@ test "an entry that a node commits below its snapshot is compared" {
   var logs = Logs.new(2)
   logs.install(0, 9)
   expect logs.report(1, 1, ["a", "b"]) is none and logs.report(0, 2, ["x"]) == :diverged(2)
+}
+
+test "entries that fill a gap are counted once, and those after it are still compared" {
+  var logs = Logs.new(2)
+  logs.install(0, 2)
+  expect logs.report(0, 3, ["c"]) is none and logs.by_index.count() == 1
+  expect logs.report(1, 1, ["a", "b", "c", "d"]) is none and logs.by_index.count() == 4
+  expect logs.report(0, 4, ["x"]) == :diverged(4)
 }

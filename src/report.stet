@@ -39,7 +39,7 @@ fn name(source: Source) -> Text {
 }
 
 fn summary(state: Run) -> Text {
-  committed = state.history.logs.by_index.size
+  committed = state.history.logs.by_index.count()
   var counts: List<Text> = [
     state.history.leaders.by_term.size.with_noun("election won", "elections won"),
     committed.with_noun("entry committed", "entries committed"),

@@ -271,6 +271,6 @@ test "commits and snapshots are judged as a plain model judges them, across rest
     run.play(outputs)
     expect run.failure() == expected
     if expected is not none { return }
-    expect run.history.logs.by_index.size == Set.of(said.map(pair => pair.0)).size
+    expect run.history.logs.by_index.count() == Set.of(said.map(pair => pair.0)).size
   }
 }

@@ -25,7 +25,7 @@ fn play(setup: Setup, ticks: Int, bug: Bug?) -> Run {
 test "a correct node passes, and commits entries" {
   (seed, node_count) = (each(1..=4), each(1, 3, 5))
   state = play(Setup { seed: u64(seed), node_count }, 500, none)
-  expect state.failure() is none and state.history.logs.by_index.size > 0
+  expect state.failure() is none and state.history.logs.by_index.count() > 0
 }
 
 // The seeds were found by counting up from 1.
