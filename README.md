@@ -101,7 +101,7 @@ Ticks are the only time there is. A message takes one tick unless it's held back
 
 A line that follows a `done` counts as part of the next tick. If there's none, because the node is killed or the run is over, it counts as part of that one. At the end of a run each node's input is closed, and it has a second to exit before it's killed.
 
-A kill can come between two lines of a tick's output, and the sends and saves after it are lost. So a node has to write a `save` before any `send` or report that depends on it.
+A kill can come between two lines of a tick's output, and the sends and saves after it are lost. So a node has to write a `save` before any `send` or report that depends on it. The reports are `leader`, `commit` and `snapshot`, and a kill never discards one, or what came before it.
 
 ## What's proved
 
@@ -109,11 +109,13 @@ The proofs start from the lines that were read from the nodes in a tick, once th
 
 About the verdict:
 
-- Unless the run has failed, every leader report, commit and message that was read in a tick, or after the last one, is in the run's history. Each has an event of its own, in the order that its node wrote them, and no event is ever removed.
+- Unless the run has failed, every leader report, commit, snapshot and message that was read in a tick, or after the last one, is in the run's history. Each has an event of its own, in the order that its node wrote them, and no event is ever removed.
 - A run that hasn't failed has no two reports in its history that conflict: no term has two leaders, and no index has two entries.
 - A run fails for a violation only if two reports in its history show it. For a divergence, no two reports differ at an earlier index.
 - Such a run always has a stretch to print, and putting it into words can't panic. The stretch begins and ends with reports that contradict each other about the failing term or index, and no shorter stretch does.
-- The comparison of two logs finds that they agree entry for entry, or names the first index where they differ.
+- The comparison of a commit with all that was committed before finds that they agree at every index that both have, or names the first where they differ.
+- The test for a skipped entry accepts a commit exactly when it starts no higher than one past the highest index that the history has its node committing or installing, before or since a restart.
+- When a node's lines are taken, it's never blamed for a commit that skips only entries in a snapshot that it reported earlier, even in the same tick.
 
 About messages, where partitions, kills and drops are those in the run's history:
 
@@ -142,6 +144,8 @@ The proofs don't say that a tick ends, or that it can't panic. The compiler also
 - That a saved plan plays exactly the events of its run, and that a shrunk plan keeps its steps in order and shows its violation when it's played.
 - That a restarted node gets back what it saved, and that a node is only blamed for what it did, even if the checker is suspended.
 - The exit code, the wording of the report, and the log.
+- That a snapshot's index is accepted from 1 to 2^56 and refused otherwise, and the count of entries committed.
+- That nodes which write no snapshot get the events and verdicts that they got before there were snapshots.
 - That each of the sample node's four bugs is caught.
 
 A run that passes doesn't show that a node is correct.
