@@ -105,7 +105,7 @@ A kill can come between two lines of a tick's output, and the sends and saves af
 
 ## What's proved
 
-The proofs start from the lines that were read from the nodes in a tick, once they're decoded, and end at the verdict and at the inputs that are to be written to each node. They hold for a seed and for any plan.
+The proofs start from the lines that the checker has read and decoded, and end at the verdict and at the input that it prepares for each node. They say nothing of a line that it never read, as when a kill came first or the node passed `--max-output`. They hold for any seed and any plan. A run's *history* is its list of events, which `--log everything` prints.
 
 About the verdict:
 
@@ -113,23 +113,25 @@ About the verdict:
 - A run that hasn't failed has no two reports in its history that conflict: no term has two leaders, and no index has two entries.
 - A run fails for a violation only if two reports in its history show it. For a divergence, no two reports differ at an earlier index.
 - Such a run always has a stretch to print, and putting it into words can't panic. The stretch begins and ends with reports that contradict each other about the failing term or index, and no shorter stretch does.
-- The comparison of a commit with all that was committed before finds that they agree at every index that both have, or names the first where they differ.
-- The test for a skipped entry accepts a commit exactly when it starts no higher than one past the highest index that the history has its node committing or installing, before or since a restart.
-- When a node's lines are taken, it's never blamed for a commit that skips only entries in a snapshot that it reported earlier, even in the same tick.
+- Each commit is compared with all that was committed before. Either they agree at every index that both have, or the first index where they differ is named.
+- A commit may start at most one past the highest index that its node has committed or installed, before or since a restart. The check for this is proved exact, but it's only tested that a run goes by its answer.
+- A node is never blamed for skipping the entries in a snapshot that it reported earlier, even in the same tick. The proof leaves out a tick in which that node also crashes, hangs or writes a bad line.
 
 About messages, where partitions, kills and drops are those in the run's history:
 
 - In each tick, a node is given just the messages that the history has as delivered to it, one for one and in order, with their own sender and body. A node that's down is given none.
 - A message is only delivered if it was sent to that node, comes from its side of the current partition, and has never been dropped. That covers duplicates too.
 - Every message that was sent is still on its way, has been delivered, or is in the history as dropped.
-- The relay holds the very message that it was sent, which falls due at the tick that its fate and any delay on its link give. A duplicated message comes around once more, and no other does.
+- The relay keeps a message unchanged. It's due in the next tick, or later by just its own lag and any delay ahead of it on its link. A duplicated message is due once more after it's delivered, and no other is.
 - In each tick, every message that's due is given to its node, unless a partition cuts it off or the node is down.
 
 About plans:
 
 - A plan that's accepted has its steps in the order of their ticks, inside the run, and for nodes that exist. No tick has two network changes, two faults for one message, or two kills or two restarts of one node.
-- Given a kill's count, the function that cuts a node's output lets out just that many lines, or all of them if there are fewer, unless it takes more to keep a report.
-- A shrunk plan has the given plan's seeds, and no step that the given plan lacks. It's cut from a try that was found to have the same kind of violation, and has that try's failing tick and all of its used steps. For each step that it keeps, it was tried without that step, and that kind wasn't found. Running a try and reading its outcome are only tested.
+- Given a kill's count, a node's output is cut after just that many lines, or all of them if there are fewer, unless it takes more to keep a report. It's only tested that the sends and saves before the cut take effect, and that those after it are lost.
+- A shrunk plan has the given plan's seeds, and no step that the given plan lacks.
+- It comes from a try that showed the same kind of violation. It ends with that try's failing tick, and keeps every step that the try used.
+- It was tried without each of its steps in turn, and none of those tries showed that kind of violation.
 
 The proofs don't say that a tick ends, or that it can't panic. The compiler also checks that the schedule, a plan's playback, and the code that plays a tick, use no clock, outside randomness or other input besides the nodes' replies.
 
@@ -138,11 +140,13 @@ The proofs don't say that a tick ends, or that it can't panic. The compiler also
 - The handling of processes: that each node's input is written to it, and that all of its output is read and decoded, including what follows a `done` when it's killed or the run ends.
 - How JSON is spelled: that entries count as the same exactly when their values are, and that a body keeps its value.
 - That a run has just the faults that its seed planned, whatever the nodes write, and that a seed repeats a whole run.
-- That the relay is given the current tick, and the fate that's in the history, and that a run delivers a message at no other ticks than those give.
+- That each message gets the fault and the lag that the history shows for it, and that a run delivers it at no other ticks than those give.
 - That the options printed with a failure replay it.
 - That a plan's words are read as they're meant, that a good plan is accepted, and that a run carries out just its steps and counts the unused ones.
-- That a saved plan plays exactly the events of its run, and that a shrunk plan keeps its steps in order and shows its violation when it's played.
-- That a restarted node gets back what it saved, and that a node is only blamed for what it did, even if the checker is suspended.
+- That a saved plan plays exactly the events of its run.
+- That `shrink` plays each try and reads its outcome correctly, and prints a plan whenever the given one shows a violation. That the printed plan keeps its steps in order, and shows its violation when it's played.
+- That a restarted node gets back what it saved.
+- That the history has no report that a node didn't write, and that a node is only blamed for what it did, even if the checker is suspended.
 - The exit code, the wording of the report, and the log.
 - That a snapshot's index is accepted from 1 to 2^56 and refused otherwise, and the count of entries committed.
 - That nodes which write no snapshot get the events and verdicts that they got before there were snapshots.
