@@ -63,3 +63,57 @@ These aren't counted as bugs, and most look deliberate. Each was seen, and could
 - **A snapshot is taken on trust.** With only index 1 committed, a node reported a snapshot up to 1000 and committed 1001, and the run passed. So a snapshot of entries that were never committed isn't found.
 - **Some whole numbers break the protocol.** A snapshot's index is refused as `1e3` or `72057594037927936.0`, though `3.0` is accepted. So is a term of 2^64 - 1, and README.md gives no range for terms.
 - **Memory can grow faster than README.md's 4 KB a tick.** `run --seed 1` with the sample node took 29 MB for 20,000 ticks, 280 MB for 80,000 and 1 GB for 160,000.
+
+## 2027-01-07, a second review, at cf8496e
+
+The code is as it was above, so bugs 1 and 2 are still open. This review looked elsewhere, and found two more. No false violation was seen.
+
+### What was tried
+- 400 seeded runs with random options, against builds from before plans and before snapshots. The logs, reports and exit codes were identical. A run of half the length was the start of the whole one, other nodes got the same schedule, and `--without` left its faults out.
+- Every Unicode character in keys, values, bodies and entries, across a restart. Members that are missing, null or of the wrong type, and numbers that are nearly whole.
+- Ticks filled to near 16 MB in eleven ways, such as 450,000 sends, 380,000 keys or an object of 800,000 members. None took 2 seconds.
+- Nodes behind `timeout`, `setsid`, pipelines and `tee`, nodes that leave a daemon or write when their input ends, and a node's program replaced during a run.
+- A terminal, closed or non-blocking standard streams, few file descriptors, an ignored SIGCHLD, the edges of `--timeout` and `--seed`, and odd timeouts in the replay options.
+- Shrinking all four sample bugs, from plans of up to 1,900 lines, and `shrink` piped into `shrink` and `play`.
+
+### Bug 3: a node's last reports are lost if its output is copied by `> >(tee …)`, so a split brain can pass
+`two.plan` is as above. In `last.sh`, each node claims term 1 as soon as its input ends, and then exits.
+
+    while read -r line; do
+      case $line in *'"tick"'*) echo '{"type":"done","tick":'"${line##*:}";; esac
+    done
+    echo '{"type":"leader","term":1}'
+
+Run `tmp/leadercheck play two.plan bash -c 'exec sh last.sh > >(tee -a node.log)'`, eight at a time on four cores.
+
+- **Right answer:** `n0 and n1 were both leader of term 1`, with exit code 1, by rule 1 in NOTES.md. Each node writes its report well within its second to exit, and there's no kill for it to race with.
+- **What it did:** 115 of 200 plays said `ok`, with exit code 0. Played one at a time, all 200 found the split brain. So did all 200 under the same load with no `tee`, or with `sh last.sh | tee -a node.log`.
+
+It needs no load if the nodes crash. With this in place of `last.sh`, 166 of 200 plays gave exit code 3, though NOTES.md puts a violation ahead of a crash. With no `tee`, or with the pipeline, all gave exit code 1.
+
+    read -r init; read -r tick
+    echo '{"type":"leader","term":1}'
+    exit 1
+
+Only a node that exits right after its report was affected. A Python node that crashed in the same way lost none in 400 plays.
+
+### Bug 4: a divergence can be printed as two identical entries
+In `bytes.sh`, the nodes commit entries that differ in one byte of a binary value.
+
+    read -r init; read -r tick
+    case $init in *'"node":0'*) n=0;; *) n=1;; esac
+    printf '{"type":"commit","index":1,"entries":["set k \\u008%s"]}\n{"type":"done","tick":0}\n' $n
+    cat >/dev/null
+
+Run `tmp/leadercheck play two.plan sh bytes.sh`.
+
+- **Right answer:** a report in which the entries differ, since rule 6 in NOTES.md says that the printed stretch shows the violation. The nodes wrote plain ASCII, and `\u0001` against `\u0002` is printed that way.
+- **What it did:** `n0 had "set k �", and n1 has "set k �"`, and the stretch has the same bytes for both entries too. It reads as a false alarm, though the verdict and the index are right. The same goes for `\u007f` against `\u009f`, `\u200e` against `\u200f`, and `\u2028` against `\u2029`. `--log faults` does tell such entries apart.
+
+### For the owner to decide
+These aren't counted as bugs. Each was seen.
+
+- **`shrink` doesn't say when the nodes are broken.** With nodes that exit or hang at once, it says only `the plan shows no violation`. A user who forgot to repeat `--timeout` could take that to mean that the bug has gone.
+- **`shrink` is silent while it works, and Ctrl-C loses all of its progress.** The sample node's `forget-vote` failure at seed 332 took 92 seconds, with other shrinks running beside it. A slower node would take much longer.
+- **The log cuts a partition or a key off at about 1 KB,** ending it with `...`. With 230 nodes, a partition was logged with no `|` in it. For a run that passes, the log is the only record.
+- **In a terminal with `stty tostop`, a node that writes to its stderr fails the run.** It gets `n0 tried to use the terminal` and exit code 3. Without that setting, it passes.
