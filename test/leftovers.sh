@@ -53,3 +53,87 @@ check 1 play two.plan bash -c 'exec sh last.sh > >(sh copy.sh)'
 split_brain 1 | diff out -
 check 1 play two.plan bash -c 'exec sh crash.sh > >(sh copy.sh)'
 split_brain 0 | diff out -
+
+cat >ends.sh <<'END'
+# Ends as $1 says. Its last words are $2, with its own number in place of %s.
+read -r init; me=${init#*'"node":'}; me=${me%%,*}
+answer() { read -r line; echo '{"type":"done","tick":'"${line##*:}"; }
+case $1 in
+  between_ticks) answer;;
+  after_last_tick) answer; answer;;
+  with_its_input) answer; answer; cat;;
+esac
+printf "$2" "$me"
+case $1 in
+  crash) exit 7;;
+  signal) kill -KILL $$;;
+esac
+END
+
+cat >hold.sh <<'END'
+# Passes each done on at once, and holds all else back until its node has gone.
+while IFS= read -r line; do
+  case $line in *'"done"'*) echo "$line"; line=;; *) break;; esac
+done
+rest=$(cat)
+sleep 0.2
+printf '%s\n%s' "$line" "$rest" | grep .
+END
+
+# However a node ends, and whatever its output goes through, the checker says just what it says of
+# that node alone.
+for ending in crash signal between_ticks after_last_tick with_its_input; do
+  for words in \
+    '{"type":"leader","term":1,"by":%s}\n' \
+    '{"type":"save","key":"bulky","value":0}\n{"type":"leader","term":1,"by":%200000s}\n' \
+    '{"type":"commit","index":1,"entries":[%s]}' \
+    '{"type":"commit","index":1,"entries":["same"],"by":%s}\n' \
+    'bye from %s\n'
+  do
+    "$PROGRAM" play two.plan sh ends.sh $ending "$words" >alone || echo "exit code $?" >>alone
+    for route in 'tee /dev/null' 'sh hold.sh' 'setsid sh hold.sh | cat'; do
+      "$PROGRAM" play two.plan bash -c "exec sh ends.sh \"\$@\" > >($route)" node $ending "$words" \
+        >routed || echo "exit code $?" >>routed
+      diff alone routed || { echo "with $ending, $words and $route"; exit 1; }
+    done
+  done
+done
+
+# The same holds if --timeout runs out meanwhile. A node that exited in time isn't one that hung.
+check 1 play --timeout 400ms two.plan bash -c 'exec sh crash.sh > >(sleep 0.6; cat)'
+split_brain 0 | diff out -
+check 3 play --timeout 400ms two.plan sh -c 'sleep 60 & exit 7'
+grep -q '^plan: FAILED at tick 0: n0 exited with code 7$' out
+
+# Checks a node that starts two programs which would run on. They have to be ended, and all has to
+# be over in the given milliseconds.
+check_ended() {
+  limit=$1 expected=$2 options=$3 node=$4
+  : >pids
+  started=$(date +%s%3N)
+  check "$expected" play $options \
+    sh -c 'sleep 60 & echo $! >>pids; setsid sleep 60 & echo $! >>pids; '"$node"
+  took=$(($(date +%s%3N) - started))
+  [ "$took" -lt "$limit" ] || { echo "it took $took ms, with: $options $node"; exit 1; }
+  [ -s pids ]
+  for pid in $(cat pids); do
+    if kill -0 "$pid" 2>/dev/null; then
+      echo "process $pid was left running, with: $options $node"
+      exit 1
+    fi
+  done
+}
+
+# They get a second, which at the end of a run is the one that the node has to exit.
+check_ended 1900 3 two.plan 'exit 7'
+check_ended 1750 0 two.plan 'sh ends.sh with_its_input ""; sleep 0.8'
+
+# A kill doesn't wait for them, and nor does the end of a node that hangs.
+printf 'seeds 1 2\nticks 2\n1 kill n0 0\n1 kill n1 0\n' >kill.plan
+check_ended 950 0 kill.plan 'sh ends.sh with_its_input ""'
+check_ended 1250 3 '--timeout 300ms two.plan' 'sleep 60'
+
+# Nodes that leave nothing running aren't waited for.
+started=$(date +%s)
+check 0 run --seed 1 --runs 20 --nodes 2 --ticks 2 --without kill sh ends.sh with_its_input ''
+[ $(($(date +%s) - started)) -lt 10 ]
