@@ -37,6 +37,8 @@ None.
 - Any number of nodes may be down at once, and a seeded partition has two or three sides.
 - In a seeded run, partitions, kills and client requests depend only on the options. A shorter run is the start of a longer one with the same seed.
 - A node's time, in a tick or to exit, only runs while the checker is waiting for it. Suspending the checker, as with Ctrl-Z, costs a node at most 50 ms.
+- The second that a node's programs get once it has exited is real time, even if the checker is suspended. A program that stays, such as a daemon, costs all of it, whether or not it writes.
+- A node that exits within `--timeout` isn't said to hang, even if its output takes longer than that to come through.
 - The replay options include `--timeout` and `--max-output` unless they have their default values.
 - When a node crashes, hangs or breaks the protocol, the first 100 events of that tick are printed in place of a stretch.
 - A plan's `seeds` line comes first, and then its `ticks` line. If one is missing at the end of the file, the refusal names the line after the last.

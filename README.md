@@ -101,6 +101,8 @@ Ticks are the only time there is. A message takes one tick unless it's held back
 
 A line that follows a `done` counts as part of the next tick. If there's none, because the node is killed or the run is over, it counts as part of that one. At the end of a run each node's input is closed, and it has a second to exit before it's killed.
 
+When a node exits by itself, output that's still on its way through a program that it started, such as `tee`, counts as its own. The checker waits up to a second for those programs to exit, and then ends them. At the end of a run, that's the same second that the node has to exit. A kill ends them at once.
+
 A kill can come between two lines of a tick's output, and the sends and saves after it are lost. So a node has to write a `save` before any `send` or report that depends on it. The reports are `leader`, `commit` and `snapshot`, and a kill never discards one, or what came before it.
 
 ## What's proved
@@ -137,7 +139,7 @@ The proofs don't say that a tick ends, or that it can't panic. The compiler also
 
 ## What's only tested
 
-- The handling of processes: that each node's input is written to it, and that all of its output is read and decoded, including what follows a `done` when it's killed or the run ends.
+- The handling of processes: that each node's input is written to it, and that all of its output is read and decoded, including what follows a `done` when it's killed or the run ends, and what's still on its way when it exits.
 - How JSON is spelled: that entries count as the same exactly when their values are, and that a body keeps its value.
 - That a run has just the faults that its seed planned, whatever the nodes write, and that a seed repeats a whole run.
 - That each message gets the fault and the lag that the history shows for it, and that a run delivers it at no other ticks than those give.

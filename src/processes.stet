@@ -5,6 +5,7 @@ import json
 import streams
 import system
 import tasks
+import unix { Machine }
 import ./monitor { Node }
 import ./protocol { Output }
 import ./relay { Tick }
@@ -19,7 +20,8 @@ pub data Limits { timeout: Duration, output_mb: Int }
 
 pub const default_limits = Limits { timeout: 10s, output_mb: 16 }
 
-// How long the nodes have to exit when a run is over. It's shorter than a tick's usual timeout,
+// How long the nodes have to exit when a run is over, and how long a program that a node started
+// has to pass on its output once the node has exited. It's shorter than a tick's usual timeout,
 // since a node that ignores the end of its input adds this much to every run.
 const exit_grace = 1s
 
@@ -85,8 +87,9 @@ fn Processes.start(edit self, node: Node) {
     input: :pipe,
     output: :pipe,
     error: :inherit,
-    // A node may be a script, and killing it has to kill whatever it started.
-    group: :tree(0s),
+    // A node may be a script, and whatever it started has to end with it. A kill ends them at once.
+    // If the node exits by itself, that's only reported when they've gone or the grace is over.
+    group: :tree(exit_grace),
     input_permit: exec.any_input(),
   }
 
@@ -113,20 +116,41 @@ fn Processes.kill(edit self, node: Node, edit reply: Reply) {
 }
 
 // Waits until each node has finished the tick, or has shown that it won't.
-fn Processes.collect_replies(edit self, take nodes: List<Node>, tick: Tick) -> Map<Node, Reply> {
-  var time_left = @limits.timeout
-  var replies = Map.of(nodes, node => (node, Reply {})), waiting = nodes
-  loop {
-    waiting.retain(node => not @by_node[node].read_reply(edit replies[node], tick))
-    if waiting.is_empty() or time_left <= 0s or tasks.is_canceled() { break }
-    @receive_within(edit time_left)
-  }
+fn Processes.collect_replies(edit self, nodes: [Node], tick: Tick) -> Map<Node, Reply> {
+  var replies = Map.of(nodes, node => (node, Reply {}))
+  overdue = @read_replies(nodes, edit replies, tick, @limits.timeout)
 
-  for node in waiting {
+  // A node that has exited isn't hanging, though its last output may still be on its way.
+  exited = overdue.filter(node => @has_exited(node))
+  hung = overdue.filter(node => not exited.has(node))
+  for node in hung + @read_replies(exited, edit replies, tick, exit_grace) {
     replies[node].trouble = "didn't finish the tick within {@limits.timeout}"
   }
 
   replies
+}
+
+// Returns the nodes whose replies aren't complete within `time`.
+fn Processes.read_replies(
+  edit self,
+  nodes: [Node],
+  edit replies: Map<Node, Reply>,
+  tick: Tick,
+  time: Duration,
+) -> List<Node> {
+  var time_left = time, waiting = copy nodes
+  loop {
+    waiting.retain(node => not @by_node[node].read_reply(edit replies[node], tick))
+    if waiting.is_empty() or time_left <= 0s or tasks.is_canceled() { return waiting }
+    @receive_within(edit time_left)
+  }
+}
+
+// True if the node's own process has gone, even while a program that it started runs on.
+fn Processes.has_exited(self, node: Node) -> Bool {
+  child = @children.child(node) else return true
+  pid = Exec.pid(child)
+  pid == 0 or Machine.process(pid) is :failed(:missing)
 }
 
 // Waits for the nodes, and takes the wait from their time. A fixed deadline would also count the

@@ -57,7 +57,7 @@ split_brain 0 | diff out -
 cat >ends.sh <<'END'
 # Ends as $1 says. Its last words are $2, with its own number in place of %s.
 read -r init; me=${init#*'"node":'}; me=${me%%,*}
-answer() { read -r line; echo '{"type":"done","tick":'"${line##*:}"; }
+answer() { line=$(grep -m 1 '"tick"'); echo '{"type":"done","tick":'"${line##*:}"; }
 case $1 in
   between_ticks) answer;;
   after_last_tick) answer; answer;;
