@@ -505,3 +505,48 @@ test "shrink gives each try its limits, and a violation may need no steps" {
     expect Int(result.exit_code) == exit_code and result.stdout == stdout
   })
 }
+
+// Plays two ticks with one node for each script, and lets a node write 1 MB in a tick.
+fn play_limited(scripts: [Script]) -> CommandResult {
+  write_file("two.plan", "seeds 1 2\nticks 2\n")
+  for script in scripts { Exec.register_once("node", script) }
+  run_command("play --max-output 1 two.plan node")
+}
+
+test "a report counts if its line ending is the last byte that fits, and not if it's the next" {
+  (padding, exit_code, report) = each(
+    (
+      999_973,
+      1,
+      """
+        plan: FAILED at tick 0: n0 and n1 were both leader of term 4
+
+        Fault schedule:
+
+        Shortest stretch that shows it (2 events):
+          tick 0: n0 is LEADER of term 4
+          tick 0: n1 is LEADER of term 4
+
+        """,
+    ),
+    (
+      999_974,
+      3,
+      """
+        plan: FAILED at tick 0: n1 wrote more in one tick than --max-output allows
+
+        Fault schedule:
+
+        Events in that tick (1 of 1):
+          tick 0: n0 is LEADER of term 4
+
+        """,
+    ),
+  )
+
+  with_tool(() => {
+    bulky = " ".repeat(padding) + leader + " ".repeat(5000) + commit_line("a")
+    result = play_limited([node(answer(0, leader)), node(answer(0, bulky))])
+    expect Int(result.exit_code) == exit_code and result.stdout == report
+  })
+}

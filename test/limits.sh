@@ -1,0 +1,40 @@
+#!/bin/sh
+# Runs the built checker on nodes that write about as much as --max-output allows.
+set -e
+
+# Runs the checker, with its output in out and err, and insists on an exit code.
+check() {
+  expected=$1
+  shift
+  code=0
+  "$PROGRAM" "$@" >out 2>err || code=$?
+  if [ "$code" != "$expected" ]; then
+    echo "exit code $code, and not $expected, from: $*"
+    cut -c 1-200 out err | head -n 40
+    exit 1
+  fi
+}
+
+printf 'seeds 1 2\nticks 2\n' >two.plan
+
+cat >loop.py <<'END'
+# Both nodes claim term 1. n1 does so after this many saves, and then saves without end.
+import json, os, sys
+save = b'{"type":"save","key":"k","value":0}\n'
+for line in sys.stdin:
+    got = json.loads(line)
+    if got["type"] == "init": me = got["node"]
+    if got["type"] != "tick": continue
+    for _ in range(int(sys.argv[1]) * me): os.write(1, save)
+    os.write(1, b'{"type":"leader","term":1}\n')
+    while me == 1: os.write(1, save)
+    os.write(1, b'{"type":"done","tick":0}\n')
+END
+
+# The lines that fit count, every time.
+for try in 1 2 3 4 5; do
+  check 1 play --max-output 1 two.plan python3 loop.py 27770
+  grep -q '^plan: FAILED at tick 0: n0 and n1 were both leader of term 1$' out
+  check 3 play --max-output 1 two.plan python3 loop.py 99999
+  grep -q '^Events in that tick (100 of 27778):$' out
+done
