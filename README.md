@@ -103,11 +103,13 @@ A line that follows a `done` counts as part of the next tick. If there's none, b
 
 When a node exits by itself, output that's still on its way through a program that it started, such as `tee`, counts as its own. The checker waits up to a second for those programs to exit, and then ends them. At the end of a run, that's the same second that the node has to exit. A kill ends them at once.
 
+A line counts if its line ending is within the tick's `--max-output`. The line that crosses the limit doesn't count, nor does any after it, and the node is blamed unless there's a violation.
+
 A kill can come between two lines of a tick's output, and the sends and saves after it are lost. So a node has to write a `save` before any `send` or report that depends on it. The reports are `leader`, `commit` and `snapshot`, and a kill never discards one, or what came before it.
 
 ## What's proved
 
-The proofs start from the lines that the checker has read and decoded, and end at the verdict and at the input that it prepares for each node. They say nothing of a line that it never read, as when a kill came first or the node passed `--max-output`. They hold for any seed and any plan. A run's *history* is its list of events, which `--log everything` prints.
+The proofs start from the lines that the checker has read and decoded, and end at the verdict and at the input that it prepares for each node. They say nothing of a line that it never read, as when a kill came first or the line didn't fit in `--max-output`. They hold for any seed and any plan. A run's *history* is its list of events, which `--log everything` prints.
 
 About the verdict:
 

@@ -174,9 +174,13 @@ fn Processes.receive(edit self) {
 }
 
 fn Process.take_bytes(edit self, bytes: [u8], limits: Limits) {
+  if @wrote_too_much { return }
+  earlier = @bytes_this_tick
   @bytes_this_tick += bytes.size
-  if @bytes_this_tick.ceil_div(1_000_000) > limits.output_mb { @wrote_too_much = true }
-  if not @wrote_too_much { @unread.extend(bytes) }
+  @wrote_too_much = @bytes_this_tick.ceil_div(1_000_000) > limits.output_mb
+  @unread.extend(
+    if @wrote_too_much { bytes[..limits.output_mb * 1_000_000 - earlier] } else { bytes }
+  )
 }
 
 // Adds the lines that have come so far to `reply`, and returns true if it's complete. Whatever
