@@ -550,3 +550,37 @@ test "a report counts if its line ending is the last byte that fits, and not if 
     expect Int(result.exit_code) == exit_code and result.stdout == report
   })
 }
+
+fn bulky_commit(index: Int, entry: Str) -> Text {
+  " ".repeat(600_000) + "\{\"type\":\"commit\",\"index\":{index},\"entries\":[\"{entry}\"]}\n"
+}
+
+// A node that takes this long over tick 0, and writes nothing but its dones.
+fn idle_node(time: Duration) -> Script { node([ScriptStep.sleep(time)] + answer(0) + answer(1)) }
+
+test "bytes after a done aren't counted with the tick before, however slow another node is" {
+  other = idle_node(each(0s, 500ms))
+  with_tool(() => {
+    steps = answer(0, bulky_commit(1, "a")) + [:stdout(bulky_commit(2, "b"))] + answer(1)
+    expect play_limited([node(steps), other]) == CommandResult {
+      stdout: "plan: ok (0 elections won, 2 entries committed, 0 partitions, 0 kills, 0 of 0 messages dropped, 0 of 0 steps unused)\n",
+    }
+  })
+}
+
+test "bytes after a done are counted with the next tick, however slow another node is" {
+  other = idle_node(each(0s, 500ms))
+  with_tool(() => {
+    steps = answer_late(0, bulky_commit(1, "a")) + answer(1, bulky_commit(2, "b"))
+    result = play_limited([node(steps), other])
+    expect result.exit_code == 3 and result.stdout == """
+      plan: FAILED at tick 1: n0 wrote more in one tick than --max-output allows
+
+      Fault schedule:
+
+      Events in that tick (1 of 1):
+        tick 1: n0 COMMITTED from index 1: ["a"]
+
+      """
+  })
+}

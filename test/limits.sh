@@ -38,3 +38,22 @@ for try in 1 2 3 4 5; do
   check 3 play --max-output 1 two.plan python3 loop.py 99999
   grep -q '^Events in that tick (100 of 27778):$' out
 done
+
+cat >carry.py <<'END'
+# n0 writes 9 MB before its first done, and 9 MB after it. n1 takes this many seconds over a tick.
+import json, sys, time
+for line in sys.stdin:
+    got = json.loads(line)
+    if got["type"] == "init": me = got["node"]
+    if got["type"] != "tick": continue
+    out = '{"type":"done","tick":%d}\n' % got["tick"]
+    if got["tick"] == 0 and me == 0:
+        save = json.dumps({"type": "save", "key": "k", "value": "x" * 9_000_000}) + "\n"
+        out = save + out + save
+    if me == 1: time.sleep(float(sys.argv[1]))
+    print(out, end="", flush=True)
+END
+
+# Those are the bytes of two ticks, however slow the other node is.
+check 0 play two.plan python3 carry.py 0
+check 0 play two.plan python3 carry.py 0.5
