@@ -57,3 +57,27 @@ END
 # Those are the bytes of two ticks, however slow the other node is.
 check 0 play two.plan python3 carry.py 0
 check 0 play two.plan python3 carry.py 0.5
+
+cat >flood.sh <<'END'
+# n0 answers its first tick, and then runs $1. n1 takes two seconds over that tick, and then notes
+# the most memory that the checker has used.
+read -r init; read -r tick
+done='{"type":"done","tick":0}'
+case $init in
+  *'"node":0'*) echo "$done"; exec sh -c "$1";;
+esac
+sleep 2
+sed -n 's/^VmHWM:[^0-9]*\([0-9]*\).*/\1/p' "/proc/$CHECKER/status" >peak_kb
+echo "$done"; read -r tick; echo '{"type":"done","tick":1}'
+END
+
+# A node that writes without end is stopped in bounded memory, even if it writes the dones of ticks
+# that haven't begun.
+flood() {
+  sh -c 'CHECKER=$$ exec "$PROGRAM" play --max-output 1 two.plan sh flood.sh "$0"' "$1" >out || true
+  grep -q "^plan: FAILED at tick 1: n0 $2" out
+  [ "$(cat peak_kb)" -lt 100000 ]
+}
+
+flood 'cat /dev/zero' 'wrote more in one tick than --max-output allows'
+flood 'yes "{\"type\":\"done\",\"tick\":0}"' 'answered tick 1 with done for tick 0'
