@@ -16,6 +16,7 @@ None.
 10. A seed gives the same answers as it did before there were plans.
 11. A node that reports its snapshots is never blamed for skipping the entries in them.
 12. Nodes that write no snapshot get the same events and verdicts as before there were snapshots.
+13. Unless they race with a kill, a node's bytes alone decide whether it passes `--max-output` and which lines fit, never timing.
 
 ## Other rules
 - The shortest stretch is the shortest unbroken part of the run's history that holds both of the reports that contradict each other.
@@ -25,7 +26,8 @@ None.
 - A kill never discards a leader, commit or snapshot report that the node had written, even after its `done`, or what it wrote before that report.
 - What a node writes after its last `done` has to follow the protocol too, so a "bye" on stdout ends the run with exit code 3. Its exit code then doesn't matter, and what it would have written after its second to exit isn't judged.
 - A kill doesn't wait for what a node writes after its `done`, so a report there races with it.
-- However a node's process ends, a last line that has no line ending counts if it's whole, and is ignored otherwise.
+- However a node's process ends, a last line that has no line ending counts if it's whole, and is ignored otherwise. Its bytes count against `--max-output` either way.
+- A node that gets more than `--max-output` ahead of its last tick's `done` isn't read from until its next tick, so its writes block.
 - Entries are compared as JSON values, so spacing, the order of members and `1` against `1.0` don't matter. They needn't be ones that a client submitted.
 - A `save` whose key has half of a surrogate pair breaks the protocol, since the key couldn't be given back as it was. Values, bodies and entries may have one.
 - A snapshot says nothing about its entries, and may cover indexes that no node has committed. Every entry that's committed is compared with the others at its index, even below its node's snapshot, and whichever comes first.

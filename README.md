@@ -40,7 +40,7 @@ Options go before the node's command:
 | `--save FILE` | | Writes the [plan](#plans) of the run that failed. If every run passes, FILE is untouched. |
 | `--log DETAIL` | `nothing` | `faults` logs each fault, dropped message and report to stderr. `everything` adds all other events. |
 | `--timeout DURATION` | 10s | The real time that a node has to finish a tick. |
-| `--max-output MB` | 16 | The most that a node may write in a tick. |
+| `--max-output MB` | 16 | The most that a node may write in a tick, in millions of bytes. |
 
 It exits with 0 if every run passed, 1 for a violation, 2 if it couldn't do the check or save the plan, and 3 if a node crashed, hung or broke the protocol.
 
@@ -103,7 +103,7 @@ A line that follows a `done` counts as part of the next tick. If there's none, b
 
 When a node exits by itself, output that's still on its way through a program that it started, such as `tee`, counts as its own. The checker waits up to a second for those programs to exit, and then ends them. At the end of a run, that's the same second that the node has to exit. A kill ends them at once.
 
-A line counts if its line ending is within the tick's `--max-output`. The line that crosses the limit doesn't count, nor does any after it, and the node is blamed unless there's a violation.
+For `--max-output`, a tick's bytes begin after the node's previous `done` line, or at its start, and end with this tick's `done` line, line endings included. If there's no next tick, the bytes after that count too. A line counts if its line ending is within the limit. The line that crosses the limit doesn't count, nor does any after it, and the node is blamed unless there's a violation.
 
 A kill can come between two lines of a tick's output, and the sends and saves after it are lost. So a node has to write a `save` before any `send` or report that depends on it. The reports are `leader`, `commit` and `snapshot`, and a kill never discards one, or what came before it.
 
@@ -142,6 +142,7 @@ The proofs don't say that a tick ends, or that it can't panic. The compiler also
 ## What's only tested
 
 - The handling of processes: that each node's input is written to it, and that all of its output is read and decoded, including what follows a `done` when it's killed or the run ends, and what's still on its way when it exits.
+- That a node's bytes alone decide whether it passes `--max-output` and which lines fit, and that one which writes without end is stopped in bounded memory.
 - How JSON is spelled: that entries count as the same exactly when their values are, and that a body keeps its value.
 - That a run has just the faults that its seed planned, whatever the nodes write, and that a seed repeats a whole run.
 - That each message gets the fault and the lag that the history shows for it, and that a run delivers it at no other ticks than those give.

@@ -20,6 +20,8 @@ pub data Limits { timeout: Duration, output_mb: Int }
 
 pub const default_limits = Limits { timeout: 10s, output_mb: 16 }
 
+fn Limits.allows(self, byte_count: Int) -> Bool { byte_count.ceil_div(1_000_000) <= @output_mb }
+
 // How long the nodes have to exit when a run is over, and how long a program that a node started
 // has to pass on its output once the node has exited. It's shorter than a tick's usual timeout,
 // since a node that ignores the end of its input adds this much to every run.
@@ -31,8 +33,10 @@ const longest_wait = 50ms
 type Process {
   lines: streams.LineReader,
   unread: List<u8> = [],
-  bytes_this_tick: Size = 0,
-  wrote_too_much: Bool = false,
+  // How much of its output has come, and where in it the current tick's bytes begin.
+  received: Size = 0,
+  tick_start: Size = 0,
+  is_paused: Bool = false,
   exit: exec.ExitStatus? = none,
 }
 
@@ -51,7 +55,7 @@ pub fn Processes.new(take command: Command, limits: Limits) -> Processes {
 pub fn Processes.exchange(edit self, round: Round) -> Map<Node, Reply> {
   for node in round.starts { @start(node) }
   for node, inputs in round.inputs {
-    @by_node[node].bytes_this_tick = 0
+    @by_node[node].begin_tick()
     var lines = ""
     for input in inputs { lines.add("{json.encode(input)}\n") }
 
@@ -111,7 +115,7 @@ fn Processes.start(edit self, node: Node) {
 fn Processes.kill(edit self, node: Node, edit reply: Reply) {
   @children.stop(node)
   while @by_node[node].exit is none and not tasks.is_canceled() { @receive() }
-  if reply.trouble is none { @by_node[node].read_late(edit reply) }
+  if reply.trouble is none { @by_node[node].read_late(edit reply, @limits) }
   _ = @by_node.swap_remove(node)
 }
 
@@ -140,7 +144,7 @@ fn Processes.read_replies(
 ) -> List<Node> {
   var time_left = time, waiting = copy nodes
   loop {
-    waiting.retain(node => not @by_node[node].read_reply(edit replies[node], tick))
+    waiting.retain(node => not @by_node[node].read_reply(edit replies[node], tick, @limits))
     if waiting.is_empty() or time_left <= 0s or tasks.is_canceled() { return waiting }
     @receive_within(edit time_left)
   }
@@ -163,31 +167,40 @@ fn Processes.receive_within(edit self, edit time_left: Duration) {
 }
 
 fn Processes.receive(edit self) {
+  @hold_back_floods()
   @children.wait()
   while @children.next() is some(event) {
     match event {
-      :output(node, bytes) => @by_node[node].take_bytes(bytes, @limits)
+      :output(node, bytes) => @by_node[node].take_bytes(bytes)
       :exited(node, result) => @by_node[node].exit = result.status
       :error(_, _) | :writable(_) => {}
     }
   }
 }
 
-fn Process.take_bytes(edit self, bytes: [u8], limits: Limits) {
-  if @wrote_too_much { return }
-  earlier = @bytes_this_tick
-  @bytes_this_tick += bytes.size
-  @wrote_too_much = @bytes_this_tick.ceil_div(1_000_000) > limits.output_mb
-  @unread.extend(
-    if @wrote_too_much { bytes[..limits.output_mb * 1_000_000 - earlier] } else { bytes }
-  )
+// Stops reading from a node while more than a tick's worth of its output is waiting to be judged.
+// Dropping the rest won't do, since it may belong to a later tick, and fit there.
+fn Processes.hold_back_floods(edit self) {
+  for node, edit process in @by_node {
+    is_flooding = not @limits.allows(process.received - process.lines.at)
+    if is_flooding != process.is_paused { @children.pause(node, :output, is_flooding) }
+    process.is_paused = is_flooding
+  }
 }
+
+fn Process.take_bytes(edit self, bytes: [u8]) {
+  @received += bytes.size
+  @unread.extend(bytes)
+}
+
+// A tick's bytes begin after the last line that was read, which was a `done`.
+fn Process.begin_tick(edit self) { @tick_start = @lines.at }
 
 // Adds the lines that have come so far to `reply`, and returns true if it's complete. Whatever
 // follows `done` is left for the next tick, so it doesn't matter how the output was cut into
 // chunks.
-fn Process.read_reply(edit self, edit reply: Reply, tick: Tick) -> Bool {
-  while @next_output(edit reply) is some(output) {
+fn Process.read_reply(edit self, edit reply: Reply, tick: Tick, limits: Limits) -> Bool {
+  while @next_output(edit reply, limits) is some(output) {
     if output is :done(time) {
       if time.tick != tick {
         reply.trouble = "answered tick {tick} with done for tick {time.tick}"
@@ -204,8 +217,8 @@ fn Process.read_reply(edit self, edit reply: Reply, tick: Tick) -> Bool {
 }
 
 // Adds the lines that a process left unread when it ended. No next tick will take them.
-fn Process.read_late(edit self, edit reply: Reply) {
-  while @next_output(edit reply) is some(output) {
+fn Process.read_late(edit self, edit reply: Reply, limits: Limits) {
+  while @next_output(edit reply, limits) is some(output) {
     if output is :done(time) {
       reply.trouble = "wrote an extra done, for tick {time.tick}"
       return
@@ -216,17 +229,19 @@ fn Process.read_late(edit self, edit reply: Reply) {
 }
 
 // Returns none if no more has come, or if there's trouble, which it puts in `reply`.
-fn Process.next_output(edit self, edit reply: Reply) -> Output? {
-  if @next_line() {
+fn Process.next_output(edit self, edit reply: Reply, limits: Limits) -> Output? {
+  has_line = @next_line()
+  line_end = if has_line { @lines.at } else { @received }
+  if not limits.allows(line_end - @tick_start) {
+    reply.trouble = "wrote more in one tick than --max-output allows"
+    return none
+  }
+
+  if has_line {
     return protocol.read_output(@lines.line()) catch e {
       reply.trouble = describe_bad_line(@lines.line(), e)
       return none
     }
-  }
-
-  if @wrote_too_much {
-    reply.trouble = "wrote more in one tick than --max-output allows"
-    return none
   }
 
   // The end of a process can cut its last line short. That line counts if it's whole.
