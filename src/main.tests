@@ -584,3 +584,24 @@ test "bytes after a done are counted with the next tick, however slow another no
       """
   })
 }
+
+test "entries that differ only in a character that can't be shown are printed apart" {
+  save = `{"type":"save","key":"k\u200E","value":0}` + "\n"
+  with_tool(() => {
+    result = play_limited([
+      node(answer(0, commit_line(`\u00e9 \u0080`))),
+      node(answer(0, save + commit_line(`\u00e9 \u009f`))),
+    ])
+    expect result.exit_code == 1
+      and result.stdout.lines() == [
+        `plan: FAILED at tick 0: committed logs first differ at index 1: n0 had "é \u0080", and n1 has "é \u009f"`,
+        "",
+        "Fault schedule:",
+        "",
+        "Shortest stretch that shows it (3 events):",
+        `  tick 0: n0 COMMITTED from index 1: ["é \u0080"]`,
+        `  tick 0: n1 saved k\u200e: 0`,
+        `  tick 0: n1 COMMITTED from index 1: ["é \u009f"]`,
+      ]
+  })
+}
