@@ -605,3 +605,24 @@ test "entries that differ only in a character that can't be shown are printed ap
       ]
   })
 }
+
+test "an unsafe character is spelled out wherever a node wrote it" {
+  (lines, shown) = each(
+    (`{"type":"send","to":0,"body":"@"}`, `sent: "@"`),
+    (`{"type":"save","key":"@","value":"@"}`, `saved @: "@"`),
+    (`{"type":"commit","index":1,"entries":[{"@":"@"}]}`, `[{"@":"@"}]`),
+    ("bad @ line", "): bad @ line"),
+  )
+  (written, spelled) = each(
+    ("\u{7f}", `\u007f`),
+    ("\u{202e}", `\u202e`),
+    ("\u{10feff}", `\udbff\udeff`),
+    ("\u{fffd}", "\u{fffd}"),
+  )
+
+  with_tool(() => {
+    crashes = Script { steps: [:stdout(lines.replace("@", written) + "\n")], code: 9 }
+    result = play_limited([crashes, idle_node(0s)])
+    expect result.stdout.contains(shown.replace("@", spelled) + "\n")
+  })
+}

@@ -67,3 +67,50 @@ test "a failure shows the seed, the schedule, the stretch and how to replay it" 
 
     """
 }
+
+// The two entries that a divergence's headline gives, and then the two in its stretch.
+fn printed_entries(a: Str, b: Str) -> List<Text> {
+  lines = outcome_of(calm(), 1, [(0, 0, committed([a])), (0, 1, committed([b]))])
+    .lines()
+    .map(line => copy line)
+  (_, some(both)) = lines[0].cut_text("n0 had ") else panic("no divergence")
+  (first, some(second)) = both.cut_text(", and n1 has ") else panic("no second entry")
+  in_stretch = lines.filter_map(
+    line => line.cut_text("from index 1: [").1.map(rest => copy rest.trim_suffix("]"))
+  )
+  [copy first, copy second] + in_stretch
+}
+
+// With these, an entry can look like the way that another is printed.
+table Piece   | text: Literal {
+  backslash   | `\`
+  escape_tail | "u0080"
+  control     | "\u{80}"
+  newline     | "\n"
+  mark        | "\u{200e}"
+  replacement | "\u{fffd}"
+  private     | "\u{10fe80}"
+  its_start   | "\u{10fe}"
+  its_end     | "80"
+}
+
+// So entries that differ are never printed the same.
+test "a printed entry reads back as the one that was committed" (a: List<Piece>, b: List<Piece>) {
+  (one, other) = (a.map(piece => "{piece.text}").join(""), b.map(piece => "{piece.text}").join(""))
+  if one == other { return }
+  expect printed_entries(one, other).map(entry => json.decode<Text>(entry))
+    == [one, other, one, other]
+}
+
+test "every character reads back from a report, and only an unsafe one is spelled differently" {
+  var safe = "", unsafe = ""
+  for code in 0..=0x10ffff {
+    c = Char.of(u32(code)) else continue
+    if c.is_unsafe_to_print() { unsafe.push_char(c) } else { safe.push_char(c) }
+  }
+
+  printed = printed_entries(safe, unsafe)
+  expect printed[0] == json.normalize(json.encode(safe))
+  expect json.decode<Text>(printed[1]) == unsafe
+  expect printed[1].bytes.all(byte => byte is ' '..='~')
+}
