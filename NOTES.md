@@ -1,7 +1,7 @@
 # Notes
 
 ## Open questions about the spec
-None.
+- How should a report print U+10FE80 to U+10FEFF? They're unsafe to print, and four hex digits can't hold them. For now each is printed as JSON's surrogate pair, such as `\udbff\ude80`, which keeps rule 14.
 
 ## Rules that must always hold
 1. If two nodes report themselves leader of one term, the run fails. If they don't, nobody is accused of it.
@@ -17,6 +17,7 @@ None.
 11. A node that reports its snapshots is never blamed for skipping the entries in them.
 12. Nodes that write no snapshot get the same events and verdicts as before there were snapshots.
 13. Unless they race with a kill, a node's bytes alone decide whether it passes `--max-output` and which lines fit, never timing.
+14. Entries that differ are never printed the same.
 
 ## Other rules
 - The shortest stretch is the shortest unbroken part of the run's history that holds both of the reports that contradict each other.

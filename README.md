@@ -28,6 +28,8 @@ A failure prints the seed, the fault schedule, the shortest stretch of events th
 
     To replay it, run the same nodes with: --seed 24 --nodes 3 --ticks 142
 
+A character that's unsafe for a terminal, such as a control character or a direction mark, is printed as in JSON: `\u0080`. So entries that differ are never printed the same. In a bad line, a byte that isn't UTF-8 is printed as �.
+
 Options go before the node's command:
 
 | Option | Default | |
@@ -152,7 +154,7 @@ The proofs don't say that a tick ends, or that it can't panic. The compiler also
 - That `shrink` plays each try and reads its outcome correctly, and prints a plan whenever the given one shows a violation. That the printed plan keeps its steps in order, and shows its violation when it's played.
 - That a restarted node gets back what it saved.
 - That the history has no report that a node didn't write, and that a node is only blamed for what it did, even if the checker is suspended.
-- The exit code, the wording of the report, and the log.
+- The exit code, the wording of the report, and the log. That entries which differ are never printed the same.
 - That a snapshot's index is accepted from 1 to 2^56 and refused otherwise, and the count of entries committed.
 - That nodes which write no snapshot get the events and verdicts that they got before there were snapshots.
 - That each of the sample node's four bugs is caught.

@@ -1,5 +1,4 @@
 // Puts the outcome of a run into words.
-import printf
 import ./history { Action, Event, History }
 import ./monitor { Node, Violation }
 import ./processes { Limits, default_limits }
@@ -28,7 +27,24 @@ pub fn outcome(state: Run, limits: Limits) -> Text {
   }
 
   // Nodes wrote parts of these lines.
-  lines.map(line => printf.replace_control_chars(line) + "\n").join("")
+  lines.map(line => printable(line) + "\n").join("")
+}
+
+// Spells out each character that's unsafe to send to a terminal, as JSON would.
+fn printable(text: Str) -> Text {
+  var shown = ""
+  for c in text.chars {
+    if c.is_unsafe_to_print() { shown.add(escape(Int(c))) } else { shown.push_char(c) }
+  }
+
+  shown
+}
+
+// A character that four digits can't hold is written as a surrogate pair.
+fn escape(code: Int) -> Text {
+  if code <= 0xffff { return "\\u{code.hex(4)}" }
+  offset = code - 0x10000
+  "\\u{(0xd800 + offset / 0x400).hex(4)}\\u{(0xdc00 + offset % 0x400).hex(4)}"
 }
 
 fn name(source: Source) -> Text {

@@ -42,7 +42,7 @@ test "a divergence names the first index, and both entries" {
 test "a node's text can't control the terminal" {
   save = Output.save(protocol.Save { key: "\u{1b}[2J\n", value: json.encode_raw(0) })
   text = outcome_of(calm(), 1, [(0, 0, committed(["a"])), (0, 0, save), (0, 1, committed(["b"]))])
-  expect text.contains("n0 saved \u{fffd}[2J\u{fffd}: 0\n")
+  expect text.contains(`n0 saved \u001b[2J\u000a: 0` + "\n")
 }
 
 test "a failure shows the seed, the schedule, the stretch and how to replay it" {
