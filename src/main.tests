@@ -626,3 +626,14 @@ test "an unsafe character is spelled out wherever a node wrote it" {
     expect result.stdout.contains(shown.replace("@", spelled) + "\n")
   })
 }
+
+test "shrink says so if the nodes are broken" {
+  with_tool(() => {
+    write_file("two.plan", "seeds 1 2\nticks 2\n")
+    Exec.register("node", Script { code: 7 })
+    expect run_command("shrink two.plan node") == CommandResult {
+      exit_code: 3,
+      stderr: "leadercheck: can't shrink a plan that fails at tick 0: n0 exited with code 7\n",
+    }
+  })
+}
