@@ -637,3 +637,50 @@ test "shrink says so if the nodes are broken" {
     }
   })
 }
+
+// What a node does in one tick.
+type Conduct = answers | leads | crashes | hangs | floods | babbles | skips_entry | babbles_late
+
+fn conducted(first: Conduct, second: Conduct) -> Script {
+  var steps = List<ScriptStep>()
+  for tick, conduct in [first, second] {
+    steps.append(match conduct {
+      :answers => answer(tick)
+      :leads => answer(tick, leader)
+      :crashes => return Script { steps, code: 7 }
+      :hangs => [:sleep(1h)]
+      :floods => answer(tick, " ".repeat(1_000_000))
+      :babbles => answer(tick, "\u{1b}".repeat(300) + "\n")
+      :skips_entry => answer(tick, `{"type":"commit","index":2,"entries":[0]}` + "\n")
+      :babbles_late => answer_late(tick, "\"bye\" \\ \u{202e}\n")
+    })
+  }
+
+  node(steps)
+}
+
+test "shrink takes the given plan just as play does" (
+  n0: (Conduct, Conduct),
+  n1: (Conduct, Conduct),
+) {
+  with_tool(() => {
+    write_file("a.plan", "seeds 1 2\nticks 2\n")
+    for _ in 0..2 {
+      Exec.register_once("node", conducted(n0.0, n0.1))
+      Exec.register_once("node", conducted(n1.0, n1.1))
+    }
+
+    played = run_command("play --max-output 1 --timeout 1s a.plan node")
+    shrunk = run_command("shrink --max-output 1 --timeout 1s a.plan node")
+    failure = played.stdout.lines()[0].trim_prefix("plan: FAILED ")
+    match played.exit_code {
+      0 => expect shrunk
+        == CommandResult { exit_code: 2, stderr: "leadercheck: the plan shows no violation\n" }
+      1 => expect shrunk.exit_code == 0 and shrunk.stdout.starts_with("seeds 1 2\n")
+      else => expect shrunk == CommandResult {
+        exit_code: 3,
+        stderr: "leadercheck: can't shrink a plan that fails {failure}\n",
+      }
+    }
+  })
+}
