@@ -77,7 +77,7 @@ Steps go in the order of their ticks. Within a tick, the network changes first, 
 
 `play [OPTIONS] PLAN PROGRAM...` runs a plan, with no other faults or submits. It takes `--log`, `--timeout` and `--max-output`, which go before PLAN. It reports and exits as `run` does, and a passing line says how many steps were unused. An unused step leaves no event.
 
-`shrink [OPTIONS] PLAN PROGRAM...` takes `--timeout` and `--max-output`. It prints a plan that has the same seeds and the same kind of violation (two leaders, or diverged logs), and ends with its failing tick. Deleting any one of its steps loses that kind of violation, though a shorter plan may exist. A try that ends in a broken node shows none. It exits with 0, or with 2 if PLAN shows no violation. It plays the plan many times, so the nodes have to repeat themselves, and should exit when their input ends. The example above takes a few seconds.
+`shrink [OPTIONS] PLAN PROGRAM...` takes `--timeout` and `--max-output`. It prints a plan that has the same seeds and the same kind of violation (two leaders, or diverged logs), and ends with its failing tick. Deleting any one of its steps loses that kind of violation, though a shorter plan may exist. A later try that ends in a broken node shows none. It exits with 0, or with 2 if PLAN passes. If PLAN ends in a broken node and no violation, it gives the tick and the reason on stderr, prints no plan, and exits with 3. It plays the plan many times, so the nodes have to repeat themselves, and should exit when their input ends. The example above takes a few seconds.
 
 ## Writing a node
 
@@ -151,7 +151,7 @@ The proofs don't say that a tick ends, or that it can't panic. The compiler also
 - That the options printed with a failure replay it.
 - That a plan's words are read as they're meant, that a good plan is accepted, and that a run carries out just its steps and counts the unused ones.
 - That a saved plan plays exactly the events of its run.
-- That `shrink` plays each try and reads its outcome correctly, and prints a plan whenever the given one shows a violation. That the printed plan keeps its steps in order, and shows its violation when it's played.
+- That `shrink` plays each try, reads its outcome correctly, prints a plan whenever the given one shows a violation, and reports a broken node as `play` does. That the printed plan keeps its steps in order, and shows its violation when it's played.
 - That a restarted node gets back what it saved.
 - That the history has no report that a node didn't write, and that a node is only blamed for what it did, even if the checker is suspended.
 - The exit code, the wording of the report, and the log. That entries which differ are never printed the same.

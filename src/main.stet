@@ -147,12 +147,22 @@ fn check_plan(command: Command, path: Path, options: PlayOptions) -> u8 {
 
 fn shrink_plan(command: Command, path: Path, options: ShrinkOptions) -> u8 {
   limits = Limits { timeout: options.timeout, output_mb: options.max_output }
-  shrunk = shrink.shrink(
+  outcome = shrink.shrink(
     read_plan(path),
     candidate => play(command, Run.of_plan(candidate), candidate.ticks, limits, :nothing),
-  ) else return io.report(2, "leadercheck: the plan shows no violation")
-  io.write_stdout(shrunk.text())
-  0
+  )
+
+  match outcome {
+    :violation(shrunk) => {
+      io.write_stdout(shrunk.text())
+      0
+    }
+    :passed => io.report(2, "leadercheck: the plan shows no violation")
+    :broken_node(tick, culprit, trouble) => {
+      reason = system.unquoted_line(report.printable(report.blame(culprit, trouble)))
+      io.report(3, "leadercheck: can't shrink a plan that fails at tick {tick}: {reason}")
+    }
+  }
 }
 
 // Gives `work` the nodes' command, which is a program and its arguments. Returns 2 if it fails.

@@ -493,8 +493,8 @@ test "a plan that can't be saved exits with 2, and the report is still printed" 
 test "shrink gives each try its limits, and a violation may need no steps" {
   (options, exit_code, stdout) = each(
     ("--timeout 30s", 0, "seeds 1 2\nticks 1\n"),
-    ("--timeout 30s --max-output 1", 2, ""),
-    ("", 2, ""),
+    ("--timeout 30s --max-output 1", 3, ""),
+    ("", 3, ""),
   )
 
   with_tool(() => {

@@ -13,7 +13,7 @@ pub fn outcome(state: Run, limits: Limits) -> Text {
   failure = state.failure() else return "{summary(state)}\n"
   (headline, evidence) = match failure {
     :violation(violation) => explain_violation(state.history, violation)
-    :broken_node(node, trouble) => ("n{node} {trouble}", last_tick(state))
+    :broken_node(node, trouble) => (blame(node, trouble), last_tick(state))
   }
 
   var lines = ["{name(state.source)}: FAILED at tick {state.now}: {headline}", ""]
@@ -30,8 +30,10 @@ pub fn outcome(state: Run, limits: Limits) -> Text {
   lines.map(line => printable(line) + "\n").join("")
 }
 
+pub fn blame(node: Node, trouble: Str) -> Text { "n{node} {trouble}" }
+
 // Spells out each character that's unsafe to send to a terminal, as JSON would.
-fn printable(text: Str) -> Text {
+pub fn printable(text: Str) -> Text {
   var shown = ""
   for c in text.chars {
     if c.is_unsafe_to_print() { shown.add(escape(Int(c))) } else { shown.push_char(c) }

@@ -1,6 +1,7 @@
 // Cuts a plan down to the steps that its violation needs.
-import ./monitor { Violation }
+import ./monitor { Node, Violation }
 import ./plan { Plan }
+import ./relay { Tick }
 import ./run { Run }
 
 // Another term or index still counts as the same kind of violation.
@@ -9,18 +10,26 @@ type Kind = two_leaders | diverged
 // A violation that a plan showed, its tick, and the positions of the steps that had been used.
 data Finding { kind: Kind, tick: Int, used: Set<Size> }
 
-// Returns none if the plan shows no violation. `play` runs a plan on fresh nodes.
-pub fn shrink<E>(given: Plan, play: fn(Plan) -> Run fails E) -> Plan? uses nothing {
-  claim if succeeds and result is some(shrunk) { is_part_of(shrunk, given) }
+// How a plan's run ended, with a T if it showed a violation.
+pub type Outcome<T> = violation(T) | passed | broken_node(Tick, Node, trouble: Text)
+
+// Gives the shrunk plan if the given one shows a violation. `play` runs a plan on fresh nodes.
+pub fn shrink<E>(given: Plan, play: fn(Plan) -> Run fails E) -> Outcome<Plan> uses nothing {
+  claim if succeeds and result is :violation(shrunk) { is_part_of(shrunk, given) }
 
   // It's cut from a try that showed the given plan's kind, and no try without one of its steps did.
-  claim if succeeds and result is some(shrunk) {
+  claim if succeeds and result is :violation(shrunk) {
     any kind: Kind {
       showed(given, kind) and is_cut_from_try(shrunk, kind) and are_needed(shrunk, 0, kind)
     }
   }
 
-  first = try examine(given, play)
+  first = match examine(given, play) {
+    :violation(finding) => finding
+    :passed => return :passed
+    :broken_node(tick, node, trouble) => return :broken_node(tick, node, trouble)
+  }
+
   var best = trimmed(given, first), width = best.steps.size
 
   // Deleting one step can free another, so the single steps are tried until none of them can go.
@@ -42,14 +51,14 @@ pub fn shrink<E>(given: Plan, play: fn(Plan) -> Run fails E) -> Plan? uses nothi
 
       start = max(end - width, 0)
       shorter = without(best, start, end)
-      if examine(shorter, play) is some(finding) and finding.kind == first.kind {
+      if examine(shorter, play) is :violation(finding) and finding.kind == first.kind {
         best = trimmed(shorter, finding)
       }
 
       end = min(start, best.steps.size)
     }
 
-    if width == 1 and best.steps.size == size_before { return best }
+    if width == 1 and best.steps.size == size_before { return :violation(best) }
   }
 }
 
@@ -57,13 +66,17 @@ spec fn is_part_of(part: Plan, whole: Plan) -> Bool {
   part.seeds == whole.seeds and every step in part.steps { whole.steps.has(step) }
 }
 
+spec fn shows(outcome: Outcome<Finding>, kind: Kind) -> Bool {
+  outcome is :violation(finding) and finding.kind == kind
+}
+
 spec fn showed(candidate: Plan, kind: Kind) -> Bool {
-  any examine(tried, _) returned found { tried == candidate and found?.kind == kind }
+  any examine(tried, _) returned found { tried == candidate and shows(found, kind) }
 }
 
 spec fn is_cut_from_try(best: Plan, kind: Kind) -> Bool {
   any examine(tried, _) returned found {
-    found is some(finding)
+    found is :violation(finding)
       and finding.kind == kind
       and best.ticks == finding.tick + 1
       and is_part_of(best, tried)
@@ -84,7 +97,7 @@ spec fn are_needed(best: Plan, first: Int, kind: Kind) -> Bool {
       tried.seeds == best.seeds
         and tried.ticks == best.ticks
         and tried.steps == best.steps.without(at)
-        and found?.kind != kind
+        and not shows(found, kind)
     }
   }
 }
@@ -93,11 +106,14 @@ fn without(whole: Plan, start: Size, end: Size) -> Plan {
   Plan { ..whole, steps: whole.steps[..start] + whole.steps[end..] }
 }
 
-fn examine<E>(candidate: Plan, play: fn(Plan) -> Run fails E) -> Finding? {
+fn examine<E>(candidate: Plan, play: fn(Plan) -> Run fails E) -> Outcome<Finding> {
   state = play(candidate)
-  :violation(violation) = try state.failure() else return none
   :planned(playback) = state.source else panic("it's a plan's run")
-  Finding { kind: kind_of(violation), tick: state.now, used: playback.used }
+  match state.failure() else return :passed {
+    :violation(violation) =>
+      :violation(Finding { kind: kind_of(violation), tick: state.now, used: playback.used })
+    :broken_node(node, trouble) => :broken_node(state.now, node, trouble)
+  }
 }
 
 fn kind_of(violation: Violation) -> Kind {

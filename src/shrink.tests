@@ -32,9 +32,10 @@ test "a shrunk plan shows the violation in its last tick, and needs each of its 
   seeded = erratic.play(Run.new(setup), 30, rarity)
   given = plan.read(transcript.plan_text(setup, seeded.history.events, 30))
   found = shrink(given, tried => erratic.play(Run.of_plan(tried), tried.ticks, rarity))
-  expect (found is not none) == (seeded.failure() is some(:violation(_)))
+  expect (found is :violation(_)) == (seeded.failure() is some(:violation(_)))
 
-  shrunk = plan.read((found else return).text())
+  :violation(smallest) = found else return
+  shrunk = plan.read(smallest.text())
   replayed = erratic.play(Run.of_plan(shrunk), shrunk.ticks, rarity)
   expect has_same_kind(replayed, seeded) and replayed.now == shrunk.ticks - 1
   expect shrunk.seeds == given.seeds and is_subsequence(shrunk.steps, given.steps)
@@ -71,15 +72,18 @@ fn obey(tried: Plan) -> Run {
   state
 }
 
-// The shrunk plan from its `ticks` line on, with commas between the lines.
-fn shrunk_steps(steps: Str) -> Text? {
-  shrunk = try shrink(plan.read("seeds 1 2\nticks 9\n{steps.replace(", ", "\n")}"), obey)
-  shrunk.text().lines()[1..].join(", ")
+// The shrunk plan from its `ticks` line on, with commas between the lines, or why there's none.
+fn shrunk_steps(steps: Str) -> Text {
+  match shrink(plan.read("seeds 1 2\nticks 9\n{steps.replace(", ", "\n")}"), obey) {
+    :violation(shrunk) => shrunk.text().lines()[1..].join(", ")
+    :passed => "passed"
+    :broken_node(tick, node, trouble) => "n{node} {trouble} in tick {tick}"
+  }
 }
 
 test shrunk_steps {
-  "1 submit n0 lead"                                      => none
-  "1 submit n0 crash, 2 submit n0 lead, 2 submit n1 lead" => none
+  "1 submit n0 lead"                                      => "passed"
+  "1 submit n0 crash, 2 submit n0 lead, 2 submit n1 lead" => "n0 crashed in tick 1"
   "1 submit n0 lead, 1 submit n0 crash, 1 submit n1 lead" => "ticks 2, 1 submit n0 lead, 1 submit n1 lead"
 
   // Without "safe", a try ends in a crash or the other kind of violation. It can go once they have.
