@@ -94,7 +94,7 @@ A node is any program that reads and writes one JSON object on each line. Its st
 |-|-|
 | `{"type":"send","to":1,"body":"hi"}` | Sends any JSON value. |
 | `{"type":"save","key":"term","value":3}` | Keeps any JSON value across restarts. Use this in place of files. |
-| `{"type":"leader","term":3}` | It has become leader. |
+| `{"type":"leader","term":3}` | It has become leader of `term`, a whole number from -2^63 to 2^63-1. |
 | `{"type":"commit","index":1,"entries":["e1","e2"]}` | It has committed these values, the first at `index`. It may repeat entries, as after a restart, but can't skip one: `index` is at most one more than the highest that it has committed or installed, before or since a restart. |
 | `{"type":"snapshot","index":3}` | It has installed a snapshot up to and including `index`, a whole number from 1 to 2^56. It needn't commit those entries, and they aren't counted or compared unless it does. |
 | `{"type":"done","tick":7}` | It has finished the tick. Flush the output, and wait for more input. |
@@ -155,7 +155,7 @@ The proofs don't say that a tick ends, or that it can't panic. The compiler also
 - That a restarted node gets back what it saved.
 - That the history has no report that a node didn't write, and that a node is only blamed for what it did, even if the checker is suspended.
 - The exit code, the wording of the report, and the log. That entries which differ are never printed the same.
-- That a snapshot's index is accepted from 1 to 2^56 and refused otherwise, and the count of entries committed.
+- That a term and a snapshot's index are accepted within their ranges and refused otherwise, and the count of entries committed.
 - That nodes which write no snapshot get the events and verdicts that they got before there were snapshots.
 - That each of the sample node's four bugs is caught.
 

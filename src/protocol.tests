@@ -69,3 +69,15 @@ test "any other index is refused" {
     each("0", "-1", "1.5", "3e0", "72057594037927937", "18446744073709551619", `"3"`, "null", "[3]")
   expect read_output(snapshot_line(spelling)) fails json.Error { .. }
 }
+
+fn leader_line(term: Str) -> Text { "\{\"type\":\"leader\",\"term\":{term}}" }
+
+test "a term is a whole number from -2^63 to 2^63-1" {
+  (inside, outside) = each(
+    ("-9223372036854775808", "-9223372036854775809"),
+    ("9223372036854775807", "9223372036854775808"),
+  )
+
+  expect read_output(leader_line(inside)) is :leader(leader) and "{leader.term}" == inside
+  expect read_output(leader_line(outside)) fails json.Error { .. }
+}
