@@ -81,3 +81,9 @@ flood() {
 
 flood 'cat /dev/zero' 'wrote more in one tick than --max-output allows'
 flood 'yes "{\"type\":\"done\",\"tick\":0}"' 'answered tick 1 with done for tick 0'
+
+# The default limit is as exact as a small one. The line is 27 bytes without its padding.
+last_byte='printf "%${0}s{\"type\":\"leader\",\"term\":1}\n"; cat /dev/zero'
+check 1 play two.plan sh -c "$last_byte" 15999973
+check 3 play two.plan sh -c "$last_byte" 15999974
+grep -q '^Events in that tick (0 of 0):$' out
