@@ -28,7 +28,7 @@ A failure prints the seed, the fault schedule, the shortest stretch of events th
 
     To replay it, run the same nodes with: --seed 24 --nodes 3 --ticks 142
 
-A character that's unsafe for a terminal, such as a control character or a direction mark, is printed as in JSON: `\u0080`. So entries that differ are never printed the same. In a bad line, a byte that isn't UTF-8 is printed as �.
+A character that's unsafe for a terminal, such as a control character or a direction mark, is printed as in JSON: `\u0080`. The unsafe characters U+10FE80 to U+10FEFF don't fit in four digits, and are printed as surrogate pairs, such as `\udbff\ude80`. So entries that differ are never printed the same. In a bad line, a byte that isn't UTF-8 is printed as �.
 
 Options go before the node's command:
 
