@@ -1,19 +1,7 @@
 #!/bin/sh
 # Runs the built checker on nodes that exit while a program that they started is still running.
 set -e
-
-# Runs the checker, with its output in out and err, and insists on an exit code.
-check() {
-  expected=$1
-  shift
-  code=0
-  "$PROGRAM" "$@" >out 2>err || code=$?
-  if [ "$code" != "$expected" ]; then
-    echo "exit code $code, and not $expected, from: $*"
-    cut -c 1-200 out err | head -n 40
-    exit 1
-  fi
-}
+. "$(dirname "$0")/helpers.sh"
 
 printf 'seeds 1 2\nticks 2\n' >two.plan
 
@@ -115,13 +103,7 @@ check_ended() {
     sh -c 'sleep 60 & echo $! >>pids; setsid sleep 60 & echo $! >>pids; '"$node"
   took=$(($(date +%s%3N) - started))
   [ "$took" -lt "$limit" ] || { echo "it took $took ms, with: $options $node"; exit 1; }
-  [ -s pids ]
-  for pid in $(cat pids); do
-    if kill -0 "$pid" 2>/dev/null; then
-      echo "process $pid was left running, with: $options $node"
-      exit 1
-    fi
-  done
+  check_all_gone "$options $node"
 }
 
 # They get a second, which at the end of a run is the one that the node has to exit.

@@ -1,19 +1,7 @@
 #!/bin/sh
 # Runs the built checker on nodes that write about as much as --max-output allows.
 set -e
-
-# Runs the checker, with its output in out and err, and insists on an exit code.
-check() {
-  expected=$1
-  shift
-  code=0
-  "$PROGRAM" "$@" >out 2>err || code=$?
-  if [ "$code" != "$expected" ]; then
-    echo "exit code $code, and not $expected, from: $*"
-    cut -c 1-200 out err | head -n 40
-    exit 1
-  fi
-}
+. "$(dirname "$0")/helpers.sh"
 
 printf 'seeds 1 2\nticks 2\n' >two.plan
 

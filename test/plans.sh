@@ -1,19 +1,7 @@
 #!/bin/sh
 # Runs the built checker's plans on real processes.
 set -e
-
-# Runs the checker, with its output in out and err, and insists on an exit code.
-check() {
-  expected=$1
-  shift
-  code=0
-  "$PROGRAM" "$@" >out 2>err || code=$?
-  if [ "$code" != "$expected" ]; then
-    echo "exit code $code, and not $expected, from: $*"
-    cut -c 1-200 out err | head -n 40
-    exit 1
-  fi
-}
+. "$(dirname "$0")/helpers.sh"
 
 cat >voter.sh <<'END'
 # Asks n2 for its one vote when given an entry. The vote is sent before it's saved.

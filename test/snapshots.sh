@@ -1,19 +1,7 @@
 #!/bin/sh
 # Runs the built checker on real processes that report snapshots.
 set -e
-
-# Runs the checker on say.sh, with its output in out and err, and insists on an exit code.
-check() {
-  expected=$1
-  shift
-  code=0
-  "$PROGRAM" "$@" sh say.sh >out 2>err || code=$?
-  if [ "$code" != "$expected" ]; then
-    echo "exit code $code, and not $expected, from: $*"
-    cut -c 1-200 out err | head -n 40
-    exit 1
-  fi
-}
+. "$(dirname "$0")/helpers.sh"
 
 cat >say.sh <<'END'
 # Writes the lines that script.txt gives for its node and tick.
@@ -34,12 +22,12 @@ n0 0 {"type":"commit","index":1,"entries":["a","b","c","d","e"]}
 n1 2 {"type":"snapshot","index":3}
 n1 3 {"type":"commit","index":4,"entries":["d","e"]}
 END
-check 0 play --log faults calm.plan
+check 0 play --log faults calm.plan sh say.sh
 diff out - <<'END'
 plan: ok (0 elections won, 5 entries committed, 0 partitions, 0 kills, 0 of 0 messages dropped, 0 of 0 steps unused)
 END
 grep -qx 'info: snapshot tick=2 node=n1 index=3' err
-check 0 run --seed 5 --nodes 2 --ticks 6
+check 0 run --seed 5 --nodes 2 --ticks 6 sh say.sh
 diff out - <<'END'
 seed 5: ok (0 elections won, 5 entries committed, 0 partitions, 0 kills, 0 of 0 messages dropped)
 END
@@ -50,7 +38,7 @@ n0 0 {"type":"commit","index":1,"entries":["a","b","c","d","e"]}
 n1 2 {"type":"snapshot","index":3}
 n1 2 {"type":"commit","index":5,"entries":["e"]}
 END
-check 3 play calm.plan
+check 3 play calm.plan sh say.sh
 diff out - <<'END'
 plan: FAILED at tick 2: n1 committed index 5 before index 4
 
@@ -66,7 +54,7 @@ n0 0 {"type":"commit","index":1,"entries":["a","b","c","d","e"]}
 n1 2 {"type":"snapshot","index":3}
 n2 2 {"type":"commit","index":4,"entries":["d"]}
 END
-check 3 play calm.plan
+check 3 play calm.plan sh say.sh
 diff out - <<'END'
 plan: FAILED at tick 2: n2 committed index 4 before index 1
 
@@ -87,7 +75,7 @@ n1 5 {"type":"commit","index":4,"entries":["d"]}
 n2 6 {"type":"leader","term":1}
 END
 printf 'seeds 1 2 3\nticks 8\n2 kill n1 0\n4 restart n1 9\n' >kill.plan
-check 1 play kill.plan
+check 1 play kill.plan sh say.sh
 diff out - <<'END'
 plan: FAILED at tick 6: n0 and n2 were both leader of term 1
 
@@ -117,7 +105,7 @@ n2 4 {"type":"snapshot","index":2}
 n2 4 {"type":"snapshot","index":4}
 n2 5 {"type":"commit","index":5,"entries":["e"]}
 END
-check 0 play calm.plan
+check 0 play calm.plan sh say.sh
 diff out - <<'END'
 plan: ok (0 elections won, 5 entries committed, 0 partitions, 0 kills, 0 of 0 messages dropped, 0 of 0 steps unused)
 END
@@ -129,7 +117,7 @@ n0 0 {"type":"commit","index":72057594037927937,"entries":["a","b"]}
 n1 2 {"type":"snapshot","index":72057594037927936}
 n1 5 {"type":"commit","index":72057594037927937,"entries":["a","x"]}
 END
-check 1 play calm.plan
+check 1 play calm.plan sh say.sh
 diff out - <<'END'
 plan: FAILED at tick 5: committed logs first differ at index 72057594037927938: n0 had "b", and n1 has "x"
 
@@ -140,12 +128,12 @@ Shortest stretch that shows it (3 events):
   tick 2: n1 installed a SNAPSHOT up to index 72057594037927936
   tick 5: n1 COMMITTED from index 72057594037927937: ["a","x"]
 END
-check 0 shrink kill.plan
+check 0 shrink kill.plan sh say.sh
 printf 'seeds 1 2 3\nticks 6\n' | diff out -
 
 # A higher one breaks the protocol.
 echo 'n0 0 {"type":"snapshot","index":72057594037927937}' >script.txt
-check 3 play calm.plan
+check 3 play calm.plan sh say.sh
 grep -q "n0 wrote a line that isn't in the protocol" out
 
 # Nearly as many snapshots as a tick can hold, from the highest down, with an entry after each.
@@ -155,5 +143,5 @@ for node in "n0", "n1":
         print(node, '0 {"type":"snapshot","index":%d}' % index)
         print(node, '0 {"type":"commit","index":%d,"entries":[0]}' % (index + 1))
 END
-check 0 play calm.plan
+check 0 play calm.plan sh say.sh
 grep -q '^plan: ok (0 elections won, 150,000 entries committed,' out
