@@ -1,5 +1,5 @@
 #!/bin/sh
-# Runs the built checker on nodes that exit while a program that they started is still running.
+# Runs the built checker on nodes that end while a program that they started is still running.
 set -e
 . "$(dirname "$0")/helpers.sh"
 
@@ -114,6 +114,11 @@ check_ended 1750 0 two.plan 'sh ends.sh with_its_input ""; sleep 0.8'
 printf 'seeds 1 2\nticks 2\n1 kill n0 0\n1 kill n1 0\n' >kill.plan
 check_ended 950 0 kill.plan 'sh ends.sh with_its_input ""'
 check_ended 1250 3 '--timeout 300ms two.plan' 'sleep 60'
+
+# Killing a node kills what it started, and nothing outlives the checker.
+check 0 run --seed 1 --nodes 3 --ticks 100 sh -c 'sleep 60 & echo $! >>pids; "$0" sample-node' "$PROGRAM"
+[ "$(wc -l <pids)" -gt 3 ]
+check_all_gone "seeded kills"
 
 # Nodes that leave nothing running aren't waited for.
 started=$(date +%s)

@@ -70,6 +70,13 @@ flood() {
 flood 'cat /dev/zero' 'wrote more in one tick than --max-output allows'
 flood 'yes "{\"type\":\"done\",\"tick\":0}"' 'answered tick 1 with done for tick 0'
 
+# So is one that does so from its start, and its report is short.
+check 3 run --seed 1 yes '{"type":"save","key":"again","value":0}'
+grep -q 'n0 wrote more in one tick than --max-output allows' out
+[ "$(wc -l <out)" -lt 200 ]
+check 3 run --seed 1 cat /dev/zero
+grep -q 'n0 wrote more in one tick than --max-output allows' out
+
 # The default limit is as exact as a small one. The line is 27 bytes without its padding.
 last_byte='printf "%${0}s{\"type\":\"leader\",\"term\":1}\n"; cat /dev/zero'
 check 1 play two.plan sh -c "$last_byte" 15999973

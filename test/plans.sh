@@ -164,7 +164,7 @@ check 2 play a.plan sh voter.sh
 [ ! -s out ]
 grep -q 'line 6' err
 
-# A saved plan plays the run's failure again.
+# A saved plan plays the run's failure again. Its report only lacks what's said of the seed.
 check 1 run --seed 844 --nodes 3 --ticks 40 --save saved.plan sh voter.sh
 diff out - <<'END'
 seed 844: FAILED at tick 15: n0 and n1 were both leader of term 1
@@ -204,42 +204,9 @@ Shortest stretch that shows it (18 events):
 
 To replay it, run the same nodes with: --seed 844 --nodes 3 --ticks 16
 END
+sed -e '1s/^seed 844/plan/' -e '/^  messages: /d' out | head -n -2 >without_seed
 check 1 play saved.plan sh voter.sh
-diff out - <<'END'
-plan: FAILED at tick 15: n0 and n1 were both leader of term 1
-
-Fault schedule:
-  tick 1: n1 killed
-  tick 2: n0 killed
-  tick 4: n0 restarted
-  tick 5: n1 restarted
-  tick 9: n2 killed
-  tick 11: n0 killed
-  tick 14: n0 restarted
-  tick 14: n2 restarted
-  tick 14: n0 killed
-  tick 15: n0 restarted
-
-Shortest stretch that shows it (18 events):
-  tick 10: n0 is LEADER of term 1
-  tick 11: client submitted "e3" to n0
-  tick 11: client submitted "e4" to n1
-  tick 11: #3 n0->n2 sent, and dropped (sender was killed first): "ask"
-  tick 11: n0 killed
-  tick 11: #4 n1->n2 sent: "ask"
-  tick 12: #4 n1->n2 dropped (receiver is down)
-  tick 13: client submitted "e5" to n1
-  tick 13: #5 n1->n2 sent: "ask"
-  tick 14: n0 restarted
-  tick 14: n2 restarted
-  tick 14: #5 n1->n2 delivered: "ask"
-  tick 14: n0 killed
-  tick 14: #6 n2->n1 sent: "vote"
-  tick 14: n2 saved voted: true
-  tick 15: n0 restarted
-  tick 15: #6 n2->n1 delivered: "vote"
-  tick 15: n1 is LEADER of term 1
-END
+diff out without_seed
 
 # So it does with the sample node, event for event.
 check 1 run --seed 4 --save long.plan --log everything "$PROGRAM" sample-node --bug count-twice
