@@ -2,30 +2,29 @@
 // from all that it has been given since it started.
 import json
 import random
+import ./made_up { committed, installed, led, saved, sent }
 import ./monitor { Node }
-import ./protocol { Commit, Leader, Outgoing, Output, Save, Snapshot }
+import ./protocol { Output }
 import ./run { Reply, Run }
 
 // One line in `rarity` may break a rule, and one reply in ten times that is a crash.
 pub fn play(take state: Run, ticks: Int, rarity: Size) -> Run {
   node_count = state.node_count()
   var minds = Map<Node, random.Rng>()
-  while state.now < ticks and state.failure() is none {
-    state.play_tick(round => Map.of(round.inputs.keys(), node => {
-      if round.starts.has(node) { minds[node] = random.new(0) }
-      edit mind = minds[node]
-      for input in round.inputs[node] {
-        var digest = mind.next()
-        for byte in json.encode(input).bytes { digest = digest *% 31 +% u64(byte) }
-        mind = random.new(digest)
-      }
+  state = made_up.play(state, ticks, (round, node) => {
+    if round.starts.has(node) { minds[node] = random.new(0) }
+    edit mind = minds[node]
+    for input in round.inputs[node] {
+      var digest = mind.next()
+      for byte in json.encode(input).bytes { digest = digest *% 31 +% u64(byte) }
+      mind = random.new(digest)
+    }
 
-      var reply = Reply { outputs: draw_lines(edit mind, node, node_count, rarity) }
-      if round.kills.has(node) { reply.late = draw_lines(edit mind, node, node_count, rarity) }
-      if mind.below(10 * rarity) == 0 { reply.trouble = "crashed" }
-      (node, reply)
-    }))
-  }
+    var reply = Reply { outputs: draw_lines(edit mind, node, node_count, rarity) }
+    if round.kills.has(node) { reply.late = draw_lines(edit mind, node, node_count, rarity) }
+    if mind.below(10 * rarity) == 0 { reply.trouble = "crashed" }
+    reply
+  })
 
   if state.failure() is none {
     running = minds.keys().filter(node => is_running(state, node))
@@ -50,13 +49,13 @@ fn draw_lines(edit mind: random.Rng, node: Node, node_count: Size, rarity: Size)
 
 fn draw_line(edit mind: random.Rng, node: Node, node_count: Size, rarity: Size) -> Output {
   is_wild = mind.below(rarity) == 0
-  value = json.encode_raw(mind.below(100))
+  value = mind.below(100)
   match mind.below(9) {
-    0 => :leader(Leader { term: if is_wild { 0 } else { node } })
-    1 => :commit(Commit { index: 1, entries: [json.encode_raw(is_wild)] })
-    2 if is_wild => :send(Outgoing { to: node_count, body: value })
-    2 | 3 => :save(Save { key: "k", value })
-    4 => :snapshot(Snapshot { index: mind.below(5) + 1 })
-    else => :send(Outgoing { to: mind.below(node_count), body: value })
+    0 => led(if is_wild { 0 } else { node })
+    1 => committed(1, ["{is_wild}"])
+    2 if is_wild => sent(node_count, "{value}")
+    2 | 3 => saved("k", value)
+    4 => installed(mind.below(5) + 1)
+    else => sent(mind.below(node_count), "{value}")
   }
 }

@@ -1,30 +1,28 @@
-import json
 import ./erratic
 import ./history { Action }
-import ./protocol { Outgoing, Output }
+import ./made_up { sent }
+import ./protocol { Output }
 import ./run { Reply, Run }
 
 // Plays three ticks with two nodes, which send each entry that they're given to n1. Returns the
 // numbers of the unused steps, counting from 1, and all that the nodes were given.
 fn outcome(steps: Str) -> (List<Int>, Text) {
-  var state = Run.of_plan(plan.read("seeds 7 8\nticks 3\n{steps}")), given = List<Text>()
-  for _ in 0..3 {
-    state.play_tick(round => Map.of(round.inputs.keys(), node => {
-      var outputs = List<Output>()
-      for input in round.inputs[node] {
-        match input {
-          :init(init) => if round.tick > 0 { given.push("{round.tick}:n{node}={init.seed}") }
-          :message(incoming) => given.push("{round.tick}:{incoming.body.decode<Text>()}")
-          :submit(submit) =>
-            outputs.push(:send(Outgoing { to: 1, body: json.encode_raw(submit.entry) }))
-          :tick(_) => {}
-        }
+  var given = List<Text>()
+  state = made_up.play(Run.of_plan(plan.read("seeds 7 8\nticks 3\n{steps}")), 3, (round, node) => {
+    var outputs = List<Output>()
+    for input in round.inputs[node] {
+      match input {
+        :init(init) => if round.tick > 0 { given.push("{round.tick}:n{node}={init.seed}") }
+        :message(incoming) => given.push("{round.tick}:{incoming.body.decode<Text>()}")
+        :submit(submit) => outputs.push(sent(1, submit.entry))
+        :tick(_) => {}
       }
+    }
 
-      (node, Reply { outputs })
-    }))
-  }
+    Reply { outputs }
+  })
 
+  expect state.failure() is none
   :planned(playback) = state.source else panic("it's a plan's run")
   numbers = List.filled_by(playback.plan.steps.size, at => at + 1)
   (numbers.filter(number => not playback.used.has(number - 1)), given.join(" "))

@@ -1,54 +1,53 @@
 import json
-import ./protocol { Commit, Leader, Outgoing, Output }
+import ./made_up { committed, led, saved, sent, without_faults }
+import ./protocol { Output }
 import ./run { Reply }
 import ./schedule { Setup }
 
 // Plays a run in which the nodes write only these outputs, each given as (tick, node, output).
 fn outcome_of(setup: Setup, ticks: Int, script: [(Int, Node, Output)]) -> Text {
-  var state = Run.new(setup)
-  while state.now < ticks and state.failure() is none {
-    state.play_tick(round => Map.of(round.inputs.keys(), node => {
-      lines = script.filter(line => line.0 == round.tick and line.1 == node)
-      (node, Reply { outputs: lines.map(line => line.2) })
-    }))
-  }
+  state = made_up.play(Run.new(setup), ticks, (round, node) => {
+    lines = script.filter(line => line.0 == round.tick and line.1 == node)
+    Reply { outputs: lines.map(line => line.2) }
+  })
 
   outcome(state, default_limits)
-}
-
-fn calm() -> Setup {
-  Setup { seed: 1, node_count: 2, without: copy FaultKind.all }
-}
-
-fn committed(entries: [Str]) -> Output {
-  :commit(Commit { index: 1, entries: entries.map(entry => json.encode_raw(entry)) })
 }
 
 expect describe_partition(Partition { sides: [1, 0, 1, 2] }) == "n0 n2 | n1 | n3"
 
 test "a run that passes says how much happened" {
-  expect outcome_of(calm(), 3, [(0, 0, :leader(Leader { term: 1 })), (1, 1, committed(["a", "b"]))])
+  expect outcome_of(without_faults(2), 3, [(0, 0, led(1)), (1, 1, committed(1, ["a", "b"]))])
     == "seed 1: ok (1 election won, 2 entries committed, 0 partitions, 0 kills, 0 of 0 messages dropped)\n"
-  expect outcome_of(calm(), 3, []).starts_with("seed 1: ok, but nothing was committed (")
+  expect outcome_of(without_faults(2), 3, []).starts_with("seed 1: ok, but nothing was committed (")
 }
 
 test "a divergence names the first index, and both entries" {
-  text =
-    outcome_of(calm(), 3, [(0, 1, committed(["a", "b", "c"])), (1, 0, committed(["a", "x", "y"]))])
+  text = outcome_of(without_faults(2), 3, [
+    (0, 1, committed(1, ["a", "b", "c"])),
+    (1, 0, committed(1, ["a", "x", "y"])),
+  ])
   expect text.lines()[0]
     == `seed 1: FAILED at tick 1: committed logs first differ at index 2: n1 had "b", and n0 has "x"`
 }
 
 test "a node's text can't control the terminal" {
-  save = Output.save(protocol.Save { key: "\u{1b}[2J\n", value: json.encode_raw(0) })
-  text = outcome_of(calm(), 1, [(0, 0, committed(["a"])), (0, 0, save), (0, 1, committed(["b"]))])
+  save = saved("\u{1b}[2J\n", 0)
+  text = outcome_of(without_faults(2), 1, [
+    (0, 0, committed(1, ["a"])),
+    (0, 0, save),
+    (0, 1, committed(1, ["b"])),
+  ])
   expect text.contains(`n0 saved \u001b[2J\u000a: 0` + "\n")
 }
 
 test "a failure shows the seed, the schedule, the stretch and how to replay it" {
-  led = Output.leader(Leader { term: 4 })
-  hello = Output.send(Outgoing { to: 1, body: json.encode_raw("hello") })
-  script: [(Int, Node, Output)] = [(0, 0, led), (3, 0, led), (3, 0, hello), (4, 1, led)]
+  script: [(Int, Node, Output)] = [
+    (0, 0, led(4)),
+    (3, 0, led(4)),
+    (3, 0, sent(1, "hello")),
+    (4, 1, led(4)),
+  ]
   expect outcome_of(Setup { seed: 3, node_count: 3, without: [:delay] }, 99, script) == """
     seed 3: FAILED at tick 4: n0 and n1 were both leader of term 4
 
@@ -70,7 +69,7 @@ test "a failure shows the seed, the schedule, the stretch and how to replay it" 
 
 // The two entries that a divergence's headline gives, and then the two in its stretch.
 fn printed_entries(a: Str, b: Str) -> List<Text> {
-  lines = outcome_of(calm(), 1, [(0, 0, committed([a])), (0, 1, committed([b]))])
+  lines = outcome_of(without_faults(2), 1, [(0, 0, committed(1, [a])), (0, 1, committed(1, [b]))])
     .lines()
     .map(line => copy line)
   (_, some(both)) = lines[0].cut_text("n0 had ") else panic("no divergence")

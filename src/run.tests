@@ -1,23 +1,10 @@
-import ./protocol { Commit, Leader, Save, Snapshot }
-import ./schedule { FaultKind }
+import ./made_up { committed, installed, led, saved, sent, without_faults }
 
-fn calm_run() -> Run {
-  Run.new(Setup { seed: 1, node_count: 3, without: copy FaultKind.all })
-}
-
-fn led(term: Int) -> Output { :leader(Leader { term }) }
-
-fn committed(index: monitor.Index, entries: [Str]) -> Output {
-  :commit(Commit { index, entries: entries.map(entry => json.encode_raw(entry)) })
-}
-
-fn installed(index: monitor.SnapshotIndex) -> Output { :snapshot(Snapshot { index }) }
-
-fn sent(to: Node, body: Str) -> Output { :send(Outgoing { to, body: json.encode_raw(body) }) }
+fn calm_run() -> Run { Run.new(without_faults(3)) }
 
 // Plays a tick in which each node writes these outputs.
 fn Run.play(edit self, outputs: [List<Output>]) {
-  @play_tick(round => Map.of(round.inputs.keys(), node => (node, Reply { outputs: outputs[node] })))
+  self = made_up.play(self, @now + 1, (_, node) => Reply { outputs: outputs[node] })
 }
 
 test "a second leader of a term fails the run" {
@@ -85,32 +72,29 @@ test "a kill keeps a snapshot, and what came before it" (point: KillPoint) {
 
 // Each node writes to every node in every tick, and then saves the tick. A body names its sender,
 // its receiver and its tick.
-fn chatter(round: Round, node_count: Size) -> Map<Node, Reply> {
-  Map.of(round.inputs.keys(), node => {
-    var outputs = List.filled_by(node_count, to => sent(to, "{node}>{to}@{round.tick}"))
-    outputs.push(:save(Save { key: "tick", value: json.encode_raw(round.tick) }))
-    (node, Reply { outputs })
-  })
+fn chatter(round: Round, node: Node, node_count: Size) -> Reply {
+  messages = List.filled_by(node_count, to => sent(to, "{node}>{to}@{round.tick}"))
+  Reply { outputs: messages + [saved("tick", round.tick)] }
 }
 
 test "what the nodes are given agrees with the partitions, drops and saves on record" (seed: u64) {
   var run = Run.new(Setup { seed, node_count: 3 })
-  var sides: List<Int> = [0, 0, 0], dropped = Set<Text>(), saved = Map<Node, Text>()
-  for _ in 0..100 {
+  var sides: List<Int> = [0, 0, 0], dropped = Set<Text>(), last_saves = Map<Node, Text>()
+  for tick in 0..100 {
     seen = run.history.events.size
     var inputs = Map<Node, List<Input>>()
-    run.play_tick(round => {
-      inputs = round.inputs
-      chatter(round, 3)
+    run = made_up.play(run, tick + 1, (round, node) => {
+      inputs[node] = round.inputs[node]
+      chatter(round, node, 3)
     })
 
-    saved_before = saved
+    saved_before = last_saves
     for event in run.history.events[seen..] {
       match event.action {
         :partitioned(partition) => sides = partition.sides
         :healed => sides = [0, 0, 0]
         :dropped(message, _) | :sent(message, :dropped(_)) => expect dropped.add(message.body)
-        :saved(node, _, value) => saved[node] = value
+        :saved(node, _, value) => last_saves[node] = value
         else => {}
       }
     }
@@ -131,16 +115,16 @@ test "what the nodes are given agrees with the partitions, drops and saves on re
 }
 
 test "the order that replies come in makes no difference" (seed: u64) {
-  var one = Run.new(Setup { seed, node_count: 3 }), other = Run.new(Setup { seed, node_count: 3 })
+  setup = Setup { seed, node_count: 3 }
+  one = made_up.play(Run.new(setup), 50, (round, node) => chatter(round, node, 3))
+  var other = Run.new(setup)
   for _ in 0..50 {
-    one.play_tick(round => chatter(round, 3))
-    other.play_tick(round => {
-      replies = chatter(round, 3)
-      Map.of(replies.keys().reversed(), node => (node, replies[node]))
-    })
+    other.play_tick(
+      round => Map.of(round.inputs.keys().reversed(), node => (node, chatter(round, node, 3)))
+    )
   }
 
-  expect one.history.events == other.history.events
+  expect one.failure() is none and one.history.events == other.history.events
 }
 
 // The partitions, heals, kills and restarts that a schedule plans for a run's first 60 ticks.
@@ -169,10 +153,9 @@ test "a run has the faults that its seed planned, whatever the nodes write" (
   is_silent: Bool,
 ) {
   setup = Setup { seed, node_count: 3 }
-  var run = Run.new(setup)
-  for _ in 0..60 {
-    if is_silent { run.play([[], [], []]) } else { run.play_tick(round => chatter(round, 3)) }
-  }
+  run = made_up.play(Run.new(setup), 60, (round, node) => {
+    if is_silent { Reply {} } else { chatter(round, node, 3) }
+  })
 
   var links = Schedule.new(setup), faults = List<Event>()
   for event in run.history.events {
@@ -184,12 +167,13 @@ test "a run has the faults that its seed planned, whatever the nodes write" (
     }
   }
 
-  expect faults == planned(setup)
+  expect run.failure() is none and faults == planned(setup)
 }
 
 test "each message arrives at the ticks that its fate on record gives" (seed: u64) {
-  var run = Run.new(Setup { seed, node_count: 2, without: [:partition, :kill] })
-  for _ in 0..60 { run.play_tick(round => chatter(round, 2)) }
+  setup = Setup { seed, node_count: 2, without: [:partition, :kill] }
+  run = made_up.play(Run.new(setup), 60, (round, node) => chatter(round, node, 2))
+  expect run.failure() is none
 
   var expected = List<(Tick, MessageId)>(), seen = List<(Tick, MessageId)>()
   var stalls = Map<(Node, Node), Tick>()

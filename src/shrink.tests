@@ -1,7 +1,6 @@
-import json
 import ./erratic
+import ./made_up { committed, led }
 import ./plan { Step }
-import ./protocol { Commit, Leader }
 import ./run { Reply }
 import ./schedule { Setup }
 import ./transcript
@@ -49,27 +48,22 @@ test "a shrunk plan shows the violation in its last tick, and needs each of its 
 // Plays a plan with nodes that lead term 1 when they're given "lead". "split" commits the node's
 // own number, and "crash" crashes it, unless that node has been given "safe".
 fn obey(tried: Plan) -> Run {
-  var state = Run.of_plan(tried), safe = Set<Size>()
-  while state.now < tried.ticks and state.failure() is none {
-    state.play_tick(round => Map.of(round.inputs.keys(), node => {
-      var reply = Reply {}
-      for input in round.inputs[node] {
-        :submit(submit) = input else continue
-        match submit.entry {
-          "lead" => reply.outputs.push(:leader(Leader { term: 1 }))
-          "safe" => safe.add(node)
-          "split" if not safe.has(node) =>
-            reply.outputs.push(:commit(Commit { index: 1, entries: [json.encode_raw(node)] }))
-          "crash" if not safe.has(node) => reply.trouble = "crashed"
-          else => {}
-        }
+  var safe = Set<Size>()
+  made_up.play(Run.of_plan(tried), tried.ticks, (round, node) => {
+    var reply = Reply {}
+    for input in round.inputs[node] {
+      :submit(submit) = input else continue
+      match submit.entry {
+        "lead" => reply.outputs.push(led(1))
+        "safe" => safe.add(node)
+        "split" if not safe.has(node) => reply.outputs.push(committed(1, ["{node}"]))
+        "crash" if not safe.has(node) => reply.trouble = "crashed"
+        else => {}
       }
+    }
 
-      (node, reply)
-    }))
-  }
-
-  state
+    reply
+  })
 }
 
 // The shrunk plan from its `ticks` line on, with commas between the lines, or why there's none.

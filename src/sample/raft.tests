@@ -1,25 +1,18 @@
 // These play whole runs with the sample node in this process, and so test the checker's aim too.
+import /src/made_up
 import /src/run { Reply, Run }
 import /src/schedule { Setup }
 
 fn play(setup: Setup, ticks: Int, bug: Bug?) -> Run {
-  var state = Run.new(setup), nodes = Map<Node, Raft>()
-  while state.now < ticks and state.failure() is none {
-    state.play_tick(round => {
-      var replies = Map<Node, Reply>()
-      for node, inputs in round.inputs {
-        var outputs = List<Output>()
-        if inputs[0] is :init(init) { nodes[node] = Raft.new(init, bug) }
-        for input in inputs { outputs.append(nodes[node].handle(input)) }
-        expect outputs.pop() is some(:done(_))
-        replies[node] = Reply { outputs }
-      }
-
-      replies
-    })
-  }
-
-  state
+  var nodes = Map<Node, Raft>()
+  made_up.play(Run.new(setup), ticks, (round, node) => {
+    inputs = round.inputs[node]
+    if inputs[0] is :init(init) { nodes[node] = Raft.new(init, bug) }
+    var outputs = List<Output>()
+    for input in inputs { outputs.append(nodes[node].handle(input)) }
+    expect outputs.pop() is some(:done(_))
+    Reply { outputs }
+  })
 }
 
 test "a correct node passes, and commits entries" {
