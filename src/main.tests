@@ -2,55 +2,40 @@
 import exec { Script, ScriptStep }
 import json
 import server/scenarios { CommandResult, read_file, run_command, start_command, wait, write_file }
+import ./end_to_end/scripted {
+  answer, answer_late, leader, node, play_plan, queue_nodes, run_two_ticks, two_ticks,
+}
+import ./lines { commit_line, done_line, leader_line, snapshot_line }
 import ./protocol
 
 with scenarios
 
-// The steps of a node that waits for a tick, and answers with these lines.
-fn answer(tick: Int, lines: Str = "") -> List<ScriptStep> {
-  [:read_until("\"tick\":{tick}}\n"), :stdout("{lines}\{\"type\":\"done\",\"tick\":{tick}}\n")]
+// Runs a scene on a simulated machine that has the checker installed.
+pub fn with_tool(scene: fn()) { scenarios.run(main, autostart: false, scene) }
+
+// The same, where the checker can also start itself as the sample node.
+pub fn with_sample_node(scene: fn()) {
+  scenarios.run(main, autostart: false, other_programs: _ => main(), scene)
 }
-
-const leader = "\{\"type\":\"leader\",\"term\":4}\n"
-
-fn commit_line(entry: Str) -> Text {
-  "\{\"type\":\"commit\",\"index\":1,\"entries\":[\"{entry}\"]}\n"
-}
-
-// Runs two ticks with no faults, with one node for each script.
-fn check_nodes(scripts: [Script]) -> CommandResult {
-  for script in scripts { Exec.register_once("node", script) }
-  run_command(
-    "run --seed 1 --nodes {scripts.size} --ticks 2 --without kill --without partition node"
-  )
-}
-
-fn node(steps: List<ScriptStep>) -> Script { Script { steps: steps + [:read_to_end] } }
-
-fn with_tool(scene: fn()) { scenarios.run(main, autostart: false, scene) }
 
 test "nodes work on a tick at the same time" {
   with_tool(() => {
     slow = node([ScriptStep.sleep(6s)] + answer(0) + answer(1))
     started = Clock.monotonic()
-    expect check_nodes([slow, slow, slow]).exit_code == 0
+    expect run_two_ticks([slow, slow, slow]).exit_code == 0
     expect Clock.monotonic() - started < 7s
   })
 }
 
 test "two leaders exit with 1" {
   with_tool(() => {
-    result = check_nodes([node(answer(0, leader) + answer(1)), node(answer(0) + answer(1, leader))])
+    result =
+      run_two_ticks([node(answer(0, leader) + answer(1)), node(answer(0) + answer(1, leader))])
     expect result.exit_code == 1
     expect result.stdout.starts_with(
       "seed 1: FAILED at tick 1: n0 and n1 were both leader of term 4\n"
     )
   })
-}
-
-// The steps of a node that answers a tick, and writes these lines along with its `done`.
-fn answer_late(tick: Int, lines: Str) -> List<ScriptStep> {
-  [:read_until("\"tick\":{tick}}\n"), :stdout("\{\"type\":\"done\",\"tick\":{tick}}\n{lines}")]
 }
 
 test "a report that follows a done is judged, at whichever tick and however it's timed" {
@@ -63,7 +48,7 @@ test "a report that follows a done is judged, at whichever tick and however it's
   )
 
   with_tool(() => {
-    result = check_nodes([node(steps), node(steps)])
+    result = run_two_ticks([node(steps), node(steps)])
     expect result.exit_code == 1 and result.stdout.contains("--seed 1 --nodes 2 --ticks 2 ")
     expect result.stdout.starts_with(
       "seed 1: FAILED at tick 1: n0 and n1 were both leader of term 4\n"
@@ -73,7 +58,7 @@ test "a report that follows a done is judged, at whichever tick and however it's
 
 test "a report that follows the last done is logged" {
   with_tool(() => {
-    Exec.register_once("node", node(answer_late(0, leader)))
+    queue_nodes([node(answer_late(0, leader))])
     result = run_command("run --seed 1 --nodes 1 --ticks 1 --without kill --log faults node")
     expect result.exit_code == 0 and result.stderr == "info: leader seed=1 tick=0 node=n0 term=4\n"
   })
@@ -81,7 +66,7 @@ test "a report that follows the last done is logged" {
 
 test "a snapshot is logged with its run's seed, and commits nothing" {
   with_tool(() => {
-    Exec.register_once("node", node(answer_late(0, `{"type":"snapshot","index":3}` + "\n")))
+    queue_nodes([node(answer_late(0, snapshot_line("3")))])
     expect run_command("run --seed 1 --nodes 1 --ticks 1 --without kill --log faults node")
       == CommandResult {
         stdout: "seed 1: ok, but nothing was committed (0 elections won, 0 entries committed, 0 partitions, 0 kills, 0 of 0 messages dropped)\n",
@@ -97,9 +82,9 @@ test "a commit that follows the last done is compared" {
   )
 
   with_tool(() => {
-    result = check_nodes([
-      node(answer(0, commit_line("a")) + answer(1)),
-      node(answer(0) + answer_late(1, commit_line(entry))),
+    result = run_two_ticks([
+      node(answer(0, commit_line(1, "a")) + answer(1)),
+      node(answer(0) + answer_late(1, commit_line(1, entry))),
     ])
     expect Int(result.exit_code) == exit_code and result.stdout.starts_with(outcome)
   })
@@ -114,7 +99,7 @@ test "a node may ignore the end of its input, or fail at it" {
 
   with_tool(() => {
     started = Clock.monotonic()
-    expect check_nodes([script, script, script]).exit_code == 0
+    expect run_two_ticks([script, script, script]).exit_code == 0
     expect Clock.monotonic() - started < limit
   })
 }
@@ -159,7 +144,7 @@ test "a killed node answers for its whole lines, and not for one that the kill c
   (late, exit_code, outcome) = each(
     (`{"type":"lea`, 0, "seed 3: ok"),
     ("hello\n", 3, "n2 wrote a line that isn't in the protocol"),
-    ("\{\"type\":\"done\",\"tick\":1}\n", 3, "n2 wrote an extra done, for tick 1"),
+    (done_line(1), 3, "n2 wrote an extra done, for tick 1"),
   )
 
   with_tool(() => {
@@ -171,13 +156,13 @@ test "a killed node answers for its whole lines, and not for one that the kill c
 test "a node that crashes before the end of a line doesn't hide a split brain" {
   with_tool(() => {
     crashes = Script { steps: [:stdout(leader.trim())], code: 9 }
-    result = check_nodes([node(answer(0, leader)), crashes])
+    result = run_two_ticks([node(answer(0, leader)), crashes])
     expect result.exit_code == 1 and result.stdout.contains("n0 and n1 were both leader of term 4")
   })
 }
 
 test "however a node's process ends, its last report counts exactly when it's whole" {
-  report = each(copy leader, commit_line("b"))
+  report = each(copy leader, commit_line(1, "b"))
   written = each(0..report.size + 1)
   last_words: List<ScriptStep> = [:stdout(report[..written])]
 
@@ -191,7 +176,10 @@ test "however a node's process ends, its last report counts exactly when it's wh
   )
 
   with_tool(() => {
-    Exec.register_once("node", node(answer(0, leader + commit_line("a")) + answer(1) + answer(2)))
+    Exec.register_once(
+      "node",
+      node(answer(0, leader + commit_line(1, "a")) + answer(1) + answer(2)),
+    )
     Exec.register_once("node", node(answer(0) + answer(1) + answer(2)))
     Exec.register_once("node", ending)
     result = run_command("run --seed 3 --nodes 3 --ticks {ticks} node")
@@ -202,7 +190,7 @@ test "however a node's process ends, its last report counts exactly when it's wh
 test "a key with half of a surrogate pair is refused" {
   with_tool(() => {
     save = `{"type":"save","key":"\ud800","value":1}` + "\n"
-    result = check_nodes([node(answer(0, save) + answer(1))])
+    result = run_two_ticks([node(answer(0, save) + answer(1))])
     expect result.exit_code == 3
       and result.stdout.contains("(its key has half of a surrogate pair)")
   })
@@ -252,7 +240,7 @@ test "a restarted node gets back just what it saved, unless a key was refused" (
 test "a line may arrive in pieces" {
   with_tool(() => {
     pieces = node([:stdout(`{"type":"do`), :sleep(1s), :stdout("ne\",\"tick\":0}\r\n")] + answer(1))
-    expect check_nodes([pieces]).exit_code == 0
+    expect run_two_ticks([pieces]).exit_code == 0
   })
 }
 
@@ -262,18 +250,18 @@ test "a node that crashes, hangs or talks nonsense exits with 3" {
     (node(answer(0)), "didn't finish the tick within 10s"),
     (node(answer(0, "hello\n")), "wrote a line that isn't in the protocol"),
     (node(answer(0) + answer_late(1, "hello\n")), "wrote a line that isn't in the protocol"),
-    (node([:stdout("\{\"type\":\"done\",\"tick\":5}\n")]), "answered tick 0 with done for tick 5"),
+    (node([:stdout(done_line(5))]), "answered tick 0 with done for tick 5"),
   )
 
   with_tool(() => {
-    result = check_nodes([node(answer(0) + answer(1)), script])
+    result = run_two_ticks([node(answer(0) + answer(1)), script])
     expect result.exit_code == 3 and result.stdout.contains(trouble)
   })
 }
 
 test "a program that can't start, or a bad option, exits with 2" {
   with_tool(() => {
-    expect check_nodes([Script { runnable: false }]) == CommandResult {
+    expect run_two_ticks([Script { runnable: false }]) == CommandResult {
       exit_code: 2,
       stderr: "leadercheck: can't start node: it isn't a program\n",
     }
@@ -287,7 +275,7 @@ test "a program that can't start, or a bad option, exits with 2" {
 }
 
 test "sample nodes are killed and restarted as processes, and each seed gets a line" {
-  scenarios.run(main, autostart: false, other_programs: _ => main(), () => {
+  with_sample_node(() => {
     result = run_command("run --seed 1 --runs 2 --nodes 3 --ticks 250 leadercheck sample-node")
     expect result.exit_code == 0 and result.stderr == ""
     expect result.stdout.lines().map(line => line.first_bytes(12))
@@ -297,7 +285,7 @@ test "sample nodes are killed and restarted as processes, and each seed gets a l
 }
 
 test "the runs stop at the first that fails, and its replay prints the same" {
-  scenarios.run(main, autostart: false, other_programs: _ => main(), () => {
+  with_sample_node(() => {
     buggy = "leadercheck sample-node --bug vote-for-stale"
     first = run_command("run --seed 1 --runs 9 --nodes 3 {buggy}")
     expect first.exit_code == 1 and run_command("run {replay_options(first)} {buggy}") == first
@@ -305,7 +293,7 @@ test "the runs stop at the first that fails, and its replay prints the same" {
 }
 
 test "the log has every fault and report, and a seed repeats it" {
-  scenarios.run(main, autostart: false, other_programs: _ => main(), () => {
+  with_sample_node(() => {
     arguments = "--seed 1 --nodes 3 --ticks 100 leadercheck sample-node"
     result = run_command("run --log faults {arguments}")
     expect result.stdout
@@ -393,9 +381,8 @@ test "wherever the checker is suspended, the run ends as it would have" {
 
 test "a plan's line and its log have no seed" {
   with_tool(() => {
-    write_file("a.plan", "seeds 5\nticks 1\n0 heal\n")
-    Exec.register_once("node", node(answer(0, leader + commit_line("a"))))
-    expect run_command("play --log faults a.plan node") == CommandResult {
+    reports = node(answer(0, leader + commit_line(1, "a")))
+    expect play_plan("seeds 5\nticks 1\n0 heal\n", [reports], "--log faults") == CommandResult {
       stdout: "plan: ok (1 election won, 1 entry committed, 0 partitions, 0 kills, 0 of 0 messages dropped, 1 of 1 steps unused)\n",
       stderr: "info: leader tick=0 node=n0 term=4\ninfo: committed tick=0 node=n0 index=1 entries=json:[\"a\"]\n",
     }
@@ -413,10 +400,9 @@ test "play blames a node that goes over a limit" {
   )
 
   with_tool(() => {
-    write_file("a.plan", "seeds 5\nticks 1\n")
-    Exec.register("node", node([step] + answer(0)))
-    expect run_command("play a.plan node").exit_code == 0
-    expect run_command("play {option} a.plan node") == CommandResult {
+    script = node([step] + answer(0))
+    expect play_plan("seeds 5\nticks 1\n", [script]).exit_code == 0
+    expect play_plan("seeds 5\nticks 1\n", [script], option) == CommandResult {
       exit_code: 3,
       stdout: "plan: FAILED at tick 0: n0 {trouble}\n\nFault schedule:\n\nEvents in that tick (0 of 0):\n",
     }
@@ -425,9 +411,8 @@ test "play blames a node that goes over a limit" {
 
 test "every node that a tick kills has its late report judged" {
   with_tool(() => {
-    write_file("a.plan", "seeds 1 2\nticks 2\n0 kill n1 0\n0 kill n0 0\n")
-    Exec.register("node", node(answer_late(0, leader)))
-    expect run_command("play a.plan node").stdout
+    script = node(answer_late(0, leader))
+    expect play_plan(two_ticks + "0 kill n1 0\n0 kill n0 0\n", [script, script]).stdout
       .starts_with("plan: FAILED at tick 0: n0 and n1 were both leader of term 4\n")
   })
 }
@@ -506,11 +491,9 @@ test "shrink gives each try its limits, and a violation may need no steps" {
   })
 }
 
-// Plays two ticks with one node for each script, and lets a node write 1 MB in a tick.
+// Plays two ticks with two nodes, and lets each write 1 MB in a tick.
 fn play_limited(scripts: [Script]) -> CommandResult {
-  write_file("two.plan", "seeds 1 2\nticks 2\n")
-  for script in scripts { Exec.register_once("node", script) }
-  run_command("play --max-output 1 two.plan node")
+  play_plan(two_ticks, scripts, "--max-output 1")
 }
 
 test "a report counts if its line ending is the last byte that fits, and not if it's the next" {
@@ -545,15 +528,13 @@ test "a report counts if its line ending is the last byte that fits, and not if 
   )
 
   with_tool(() => {
-    bulky = " ".repeat(padding) + leader + " ".repeat(5000) + commit_line("a")
+    bulky = " ".repeat(padding) + leader + " ".repeat(5000) + commit_line(1, "a")
     result = play_limited([node(answer(0, leader)), node(answer(0, bulky))])
     expect Int(result.exit_code) == exit_code and result.stdout == report
   })
 }
 
-fn bulky_commit(index: Int, entry: Str) -> Text {
-  " ".repeat(600_000) + "\{\"type\":\"commit\",\"index\":{index},\"entries\":[\"{entry}\"]}\n"
-}
+fn bulky_commit(index: Int, entry: Str) -> Text { " ".repeat(600_000) + commit_line(index, entry) }
 
 // A node that takes this long over tick 0, and writes nothing but its dones.
 fn idle_node(time: Duration) -> Script { node([ScriptStep.sleep(time)] + answer(0) + answer(1)) }
@@ -588,9 +569,9 @@ test "bytes after a done are counted with the next tick, however slow another no
 test "entries that differ only in a character that can't be shown are printed apart" {
   save = `{"type":"save","key":"k\u200E","value":0}` + "\n"
   with_tool(() => {
-    result = play_limited([
-      node(answer(0, commit_line(`\u00e9 \u0080`))),
-      node(answer(0, save + commit_line(`\u00e9 \u009f`))),
+    result = play_plan(two_ticks, [
+      node(answer(0, commit_line(1, `\u00e9 \u0080`))),
+      node(answer(0, save + commit_line(1, `\u00e9 \u009f`))),
     ])
     expect result.exit_code == 1
       and result.stdout.lines() == [
@@ -622,14 +603,14 @@ test "an unsafe character is spelled out wherever a node wrote it" {
 
   with_tool(() => {
     crashes = Script { steps: [:stdout(lines.replace("@", written) + "\n")], code: 9 }
-    result = play_limited([crashes, idle_node(0s)])
+    result = play_plan(two_ticks, [crashes, node(answer(0) + answer(1))])
     expect result.stdout.contains(shown.replace("@", spelled) + "\n")
   })
 }
 
 test "shrink says so if the nodes are broken" {
   with_tool(() => {
-    write_file("two.plan", "seeds 1 2\nticks 2\n")
+    write_file("two.plan", two_ticks)
     Exec.register("node", Script { code: 7 })
     expect run_command("shrink two.plan node") == CommandResult {
       exit_code: 3,
@@ -664,11 +645,8 @@ test "shrink takes the given plan just as play does" (
   n1: (Conduct, Conduct),
 ) {
   with_tool(() => {
-    write_file("a.plan", "seeds 1 2\nticks 2\n")
-    for _ in 0..2 {
-      Exec.register_once("node", conducted(n0.0, n0.1))
-      Exec.register_once("node", conducted(n1.0, n1.1))
-    }
+    write_file("a.plan", two_ticks)
+    for _ in 0..2 { queue_nodes([conducted(n0.0, n0.1), conducted(n1.0, n1.1)]) }
 
     played = run_command("play --max-output 1 --timeout 1s a.plan node")
     shrunk = run_command("shrink --max-output 1 --timeout 1s a.plan node")

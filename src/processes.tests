@@ -1,4 +1,6 @@
 import exec { FakeExec, FakeStreams, Script, ScriptStep, Scripts }
+import ./end_to_end/scripted { await_tick, node }
+import ./lines { done_line, leader_line }
 import ./protocol { Input, Time }
 
 with Exec, Scripts = FakeExec.new(), Net = FakeStreams.new()
@@ -20,8 +22,8 @@ data Line { length: Length, has_cr: Bool, pauses_before_end: Bool }
 
 type FewLines = List<Line> where it.size <= 4
 
-fn Line.steps(self, value: Str) -> List<ScriptStep> {
-  start = value.pad_start(@length.bytes - if @has_cr { 2 } else { 1 })
+fn Line.steps(self, line: Str) -> List<ScriptStep> {
+  start = line.trim().pad_start(@length.bytes - if @has_cr { 2 } else { 1 })
     + if @has_cr { "\r" } else { "" }
   if @pauses_before_end {
     [:stdout(start), :sleep(100ms), :stdout("\n")]
@@ -29,10 +31,6 @@ fn Line.steps(self, value: Str) -> List<ScriptStep> {
     [:stdout(start + "\n")]
   }
 }
-
-fn leader_line(term: Int) -> Text { "\{\"type\":\"leader\",\"term\":{term}}" }
-
-fn done_line(tick: Int) -> Text { "\{\"type\":\"done\",\"tick\":{tick}}" }
 
 fn terms(reply: Reply) -> List<Int> {
   (reply.outputs + reply.late).map(output => {
@@ -49,7 +47,7 @@ test "a line counts exactly when it ends within the limit" (reports: FewLines, d
     if total <= limit { fitting.push(term) }
   }
 
-  Exec.register("node", Script { steps: steps + done.steps(done_line(0)) + [:read_to_end] })
+  Exec.register("node", node(steps + done.steps(done_line(0))))
   var nodes = Processes.new("node", Limits { ..default_limits, output_mb: 1 })
   replies =
     nodes.exchange(Round { tick: 0, starts: [0], inputs: Map.of_pairs([(0, [])]), kills: [] })
@@ -80,7 +78,7 @@ test "a node's bytes alone decide which lines count in each tick, and whether it
   // Each tick's lines, as their length and their term. A done has no term.
   var owned = List.filled(turns.size, List<(Size, Int?)>())
   for tick, turn in turns {
-    asked = ScriptStep.read_until("\"tick\":{tick}}\n")
+    asked = await_tick(tick)
     if turn.waits_for_tick { steps.push(asked) }
     if turn.before is some(line) {
       steps.append(line.steps(leader_line(10 * tick)))
@@ -97,11 +95,11 @@ test "a node's bytes alone decide which lines count in each tick, and whether it
     // A kill is held back until n0 has had its say, so that nothing races with it.
     other_steps.push(asked)
     if turn.is_other_slow or (is_killed and tick == last) { other_steps.push(:sleep(3s)) }
-    other_steps.push(:stdout(done_line(tick) + "\n"))
+    other_steps.push(:stdout(done_line(tick)))
   }
 
-  Exec.register_once("node", Script { steps: steps + [:read_to_end] })
-  Exec.register_once("node", Script { steps: other_steps + [:read_to_end] })
+  Exec.register_once("node", node(steps))
+  Exec.register_once("node", node(other_steps))
   var nodes = Processes.new("node", Limits { ..default_limits, output_mb: 1 })
   for tick, lines in owned {
     var total = 0, fitting = List<Int>()
@@ -113,7 +111,7 @@ test "a node's bytes alone decide which lines count in each tick, and whether it
     var reply = nodes.exchange(Round {
       tick,
       starts: if tick == 0 { [0, 1] } else { [] },
-      inputs: Map.of([0, 1], node => (node, [Input.tick(Time { tick })])),
+      inputs: Map.of([0, 1], id => (id, [Input.tick(Time { tick })])),
       kills: if is_killed and tick == last { [0] } else { [] },
     })[0]
 

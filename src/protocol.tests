@@ -1,3 +1,5 @@
+import ./lines { leader_line, snapshot_line }
+
 fn entries_of(line: Str) -> List<Text> {
   :commit(commit) = read_output(line) else panic("it isn't a commit")
   commit.normalized_entries()
@@ -57,8 +59,6 @@ test "a line that's malformed or out of range is refused" {
   expect read_output(line) fails json.Error { .. }
 }
 
-fn snapshot_line(index: Str) -> Text { "\{\"type\":\"snapshot\",\"index\":{index}}" }
-
 test "a snapshot's index is a whole number from 1 to 2^56" {
   (spelling, index) = each(("1", 1), ("3.0", 3), ("72057594037927936", 1 << 56))
   expect read_output(snapshot_line(spelling)) is :snapshot(snapshot) and snapshot.index == index
@@ -70,14 +70,8 @@ test "any other index is refused" {
   expect read_output(snapshot_line(spelling)) fails json.Error { .. }
 }
 
-fn leader_line(term: Str) -> Text { "\{\"type\":\"leader\",\"term\":{term}}" }
-
 test "a term is a whole number from -2^63 to 2^63-1" {
-  (inside, outside) = each(
-    ("-9223372036854775808", "-9223372036854775809"),
-    ("9223372036854775807", "9223372036854775808"),
-  )
-
-  expect read_output(leader_line(inside)) is :leader(leader) and "{leader.term}" == inside
-  expect read_output(leader_line(outside)) fails json.Error { .. }
+  (inside, step) = each((Int.min_value(), -1), (Int.max_value(), 1))
+  expect read_output(leader_line(inside)) is :leader(leader) and leader.term == inside
+  expect read_output(leader_line(i128(inside) + step)) fails json.Error { .. }
 }
