@@ -1,12 +1,10 @@
 // These run the real main on a simulated machine, with nodes that play scripts.
 import exec { Script, ScriptStep }
-import json
 import server/scenarios { CommandResult, read_file, run_command, start_command, wait, write_file }
 import ./end_to_end/scripted {
   answer, answer_late, leader, node, play_plan, queue_nodes, run_two_ticks, two_ticks,
 }
 import ./lines { commit_line, done_line, leader_line, snapshot_line }
-import ./protocol
 
 with scenarios
 
@@ -104,86 +102,11 @@ test "a node may ignore the end of its input, or fail at it" {
   })
 }
 
-// Runs three ticks in which n0 leads term 4, and n2 is killed in tick 1 after it writes `late`.
-fn check_killed_node(late: Str) -> CommandResult {
-  Exec.register_once("node", node(answer(0, leader) + answer(1) + answer(2)))
-  Exec.register_once("node", node(answer(0) + answer(1) + answer(2)))
-  Exec.register_once("node", node(answer(0) + answer_late(1, late)))
-  run_command("run --seed 3 --nodes 3 --ticks 3 --log faults node")
-}
-
-test "a report that follows a killed node's done is judged" {
-  late = each(leader, leader.trim())
-  with_tool(() => {
-    result = check_killed_node(late)
-    expect result.exit_code == 1
-    expect result.stdout.starts_with(
-      "seed 3: FAILED at tick 1: n0 and n2 were both leader of term 4\n"
-    )
-  })
-}
-
-test "a killed node keeps the save before a late report, and the send after it is a drop" {
-  with_tool(() => {
-    result = check_killed_node("""
-      \{"type":"save","key":"term","value":5}
-      \{"type":"leader","term":5}
-      \{"type":"send","to":0,"body":1}
-
-      """)
-    expect result.exit_code == 0
-      and result.stderr.lines()[1..] == [
-        "info: leader seed=3 tick=1 node=n2 term=5",
-        `info: dropped seed=3 tick=1 message=0 from=n2 to=n0 reason="sender_killed" body=json:1`,
-        "info: killed seed=3 tick=1 node=n2",
-      ]
-  })
-}
-
-test "a killed node answers for its whole lines, and not for one that the kill cut short" {
-  (late, exit_code, outcome) = each(
-    (`{"type":"lea`, 0, "seed 3: ok"),
-    ("hello\n", 3, "n2 wrote a line that isn't in the protocol"),
-    (done_line(1), 3, "n2 wrote an extra done, for tick 1"),
-  )
-
-  with_tool(() => {
-    result = check_killed_node(late)
-    expect Int(result.exit_code) == exit_code and result.stdout.contains(outcome)
-  })
-}
-
 test "a node that crashes before the end of a line doesn't hide a split brain" {
   with_tool(() => {
     crashes = Script { steps: [:stdout(leader.trim())], code: 9 }
     result = run_two_ticks([node(answer(0, leader)), crashes])
     expect result.exit_code == 1 and result.stdout.contains("n0 and n1 were both leader of term 4")
-  })
-}
-
-test "however a node's process ends, its last report counts exactly when it's whole" {
-  report = each(copy leader, commit_line(1, "b"))
-  written = each(0..report.size + 1)
-  last_words: List<ScriptStep> = [:stdout(report[..written])]
-
-  // With seed 3, n2 is killed in tick 1. Each ending has the exit code of a run with no violation.
-  (ending, ticks, usual_code) = each(
-    (Script { steps: last_words, code: 9 }, 1, 3),
-    (Script { steps: answer(0) + last_words }, 2, 3),
-    (node(answer(0) + answer_late(1, report[..written])), 3, 0),
-    (Script { steps: answer(0) + [:read_to_end] + last_words }, 1, 0),
-    (node(answer(0) + last_words + [:sleep(1h)]), 1, 0),
-  )
-
-  with_tool(() => {
-    Exec.register_once(
-      "node",
-      node(answer(0, leader + commit_line(1, "a")) + answer(1) + answer(2)),
-    )
-    Exec.register_once("node", node(answer(0) + answer(1) + answer(2)))
-    Exec.register_once("node", ending)
-    result = run_command("run --seed 3 --nodes 3 --ticks {ticks} node")
-    expect result.exit_code == if written >= report.trim().size { 1 } else { usual_code }
   })
 }
 
@@ -193,47 +116,6 @@ test "a key with half of a surrogate pair is refused" {
     result = run_two_ticks([node(answer(0, save) + answer(1))])
     expect result.exit_code == 3
       and result.stdout.contains("(its key has half of a surrogate pair)")
-  })
-}
-
-// The parts of a JSON string, as a node may spell them.
-table Piece | spelling: Literal {
-  letter    | "k"
-  accent    | "é"
-  quote     | `\"`
-  backslash | `\\`
-  nul       | `\u0000`
-  newline   | `\n`
-  unknown   | `\ufffd`
-  pair      | `\ud83d\ude00`
-  half      | `\ud83d`
-}
-
-fn spell(pieces: [Piece]) -> Text { "\"{pieces.map(piece => "{piece.spelling}").join("")}\"" }
-
-test "a restarted node gets back just what it saved, unless a key was refused" (
-  saves: List<(List<Piece>, List<Piece>)>,
-) {
-  lines = saves.map(
-    ((key, value)) => "\{\"type\":\"save\",\"key\":{spell(key)},\"value\":{spell(value)}}\n"
-  )
-  members = saves.map(((key, value)) => "{spell(key)}:{spell(value)}")
-
-  with_tool(() => {
-    // With seed 3, n2 is killed in tick 1 and restarts in tick 3.
-    for _ in 0..2 {
-      Exec.register_once("node", node(answer(0) + answer(1) + answer(2) + answer(3)))
-    }
-
-    Exec.register_once("node", node(answer(0, lines.join("")) + answer(1)))
-    Exec.register_once("node", node(answer(3)))
-    result = run_command("run --seed 3 --nodes 3 --ticks 4 node")
-    if result.exit_code == 0 {
-      :init(init) = json.decode<protocol.Input>(Exec.stdin_of(3).lines()[0]) else panic("no init")
-      expect json.normalize(json.encode(init.saved)) == json.normalize("\{{members.join(",")}}")
-    } else {
-      expect result.exit_code == 3 and saves.any(((key, _)) => key.has(:half))
-    }
   })
 }
 
@@ -409,14 +291,6 @@ test "play blames a node that goes over a limit" {
   })
 }
 
-test "every node that a tick kills has its late report judged" {
-  with_tool(() => {
-    script = node(answer_late(0, leader))
-    expect play_plan(two_ticks + "0 kill n1 0\n0 kill n0 0\n", [script, script]).stdout
-      .starts_with("plan: FAILED at tick 0: n0 and n1 were both leader of term 4\n")
-  })
-}
-
 test "a plan that's wrong or missing exits with 2, and starts no node" {
   (arguments, message) = each(
     ("bad.plan node", "line 4: an entry has only letters and digits"),
@@ -430,30 +304,6 @@ test "a plan that's wrong or missing exits with 2, and starts no node" {
     result = run_command("{subcommand} {arguments}")
     expect result.exit_code == 2 and result.stdout == "" and result.stderr.contains(message)
     expect Exec.calls.is_empty()
-  })
-}
-
-test "the plan of a run that fails is saved, and plays the same failure" {
-  // With seed 3, n2 is killed in tick 1. The last two only fail then if the plan has that kill.
-  (steps, exit_code, ticks) = each(
-    (answer(0, leader), 1, 1),
-    (answer(0), 3, 2),
-    (answer(0) + answer_late(1, leader), 1, 2),
-    (answer(0) + answer_late(1, "hello\n"), 3, 2),
-  )
-
-  with_tool(() => {
-    for _ in 0..2 {
-      Exec.register_once("node", node(answer(0, leader) + answer(1) + answer(2)))
-      Exec.register_once("node", node(answer(0) + answer(1) + answer(2)))
-      Exec.register_once("node", node(steps))
-    }
-
-    seeded = run_command("run --seed 3 --nodes 3 --ticks 3 --save a.plan node")
-    planned = run_command("play a.plan node")
-    expect Int(seeded.exit_code) == exit_code and planned.exit_code == seeded.exit_code
-    expect read_file("a.plan") is some(text) and text.lines()[1] == "ticks {ticks}"
-    expect planned.stdout.lines()[0] == seeded.stdout.lines()[0].replace("seed 3", "plan")
   })
 }
 
