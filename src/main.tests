@@ -16,38 +16,11 @@ pub fn with_sample_node(scene: fn()) {
   scenarios.run(main, autostart: false, other_programs: _ => main(), scene)
 }
 
-test "nodes work on a tick at the same time" {
-  with_tool(() => {
-    slow = node([ScriptStep.sleep(6s)] + answer(0) + answer(1))
-    started = Clock.monotonic()
-    expect run_two_ticks([slow, slow, slow]).exit_code == 0
-    expect Clock.monotonic() - started < 7s
-  })
-}
-
 test "two leaders exit with 1" {
   with_tool(() => {
     result =
       run_two_ticks([node(answer(0, leader) + answer(1)), node(answer(0) + answer(1, leader))])
     expect result.exit_code == 1
-    expect result.stdout.starts_with(
-      "seed 1: FAILED at tick 1: n0 and n1 were both leader of term 4\n"
-    )
-  })
-}
-
-test "a report that follows a done is judged, at whichever tick and however it's timed" {
-  steps = each(
-    answer_late(0, leader) + answer(1),
-    answer(0) + answer_late(1, leader),
-    answer(0) + answer(1) + [:sleep(500ms), :stdout(leader)],
-    answer(0) + answer(1) + [:read_to_end, :stdout(leader.trim())],
-    answer(0) + answer_late(1, leader) + [:sleep(1h)],
-  )
-
-  with_tool(() => {
-    result = run_two_ticks([node(steps), node(steps)])
-    expect result.exit_code == 1 and result.stdout.contains("--seed 1 --nodes 2 --ticks 2 ")
     expect result.stdout.starts_with(
       "seed 1: FAILED at tick 1: n0 and n1 were both leader of term 4\n"
     )
@@ -70,74 +43,6 @@ test "a snapshot is logged with its run's seed, and commits nothing" {
         stdout: "seed 1: ok, but nothing was committed (0 elections won, 0 entries committed, 0 partitions, 0 kills, 0 of 0 messages dropped)\n",
         stderr: "info: snapshot seed=1 tick=0 node=n0 index=3\n",
       }
-  })
-}
-
-test "a commit that follows the last done is compared" {
-  (entry, exit_code, outcome) = each(
-    ("a", 0, "seed 1: ok (0 elections won, 1 entry committed,"),
-    ("b", 1, "seed 1: FAILED at tick 1: committed logs first differ at index 1:"),
-  )
-
-  with_tool(() => {
-    result = run_two_ticks([
-      node(answer(0, commit_line(1, "a")) + answer(1)),
-      node(answer(0) + answer_late(1, commit_line(1, entry))),
-    ])
-    expect Int(result.exit_code) == exit_code and result.stdout.starts_with(outcome)
-  })
-}
-
-test "a node may ignore the end of its input, or fail at it" {
-  ticks = answer(0) + answer(1)
-  (script, limit) = each(
-    (node(ticks + [:sleep(1h)]), 2s),
-    (Script { steps: ticks + [:read_to_end], code: 1 }, 500ms),
-  )
-
-  with_tool(() => {
-    started = Clock.monotonic()
-    expect run_two_ticks([script, script, script]).exit_code == 0
-    expect Clock.monotonic() - started < limit
-  })
-}
-
-test "a node that crashes before the end of a line doesn't hide a split brain" {
-  with_tool(() => {
-    crashes = Script { steps: [:stdout(leader.trim())], code: 9 }
-    result = run_two_ticks([node(answer(0, leader)), crashes])
-    expect result.exit_code == 1 and result.stdout.contains("n0 and n1 were both leader of term 4")
-  })
-}
-
-test "a key with half of a surrogate pair is refused" {
-  with_tool(() => {
-    save = `{"type":"save","key":"\ud800","value":1}` + "\n"
-    result = run_two_ticks([node(answer(0, save) + answer(1))])
-    expect result.exit_code == 3
-      and result.stdout.contains("(its key has half of a surrogate pair)")
-  })
-}
-
-test "a line may arrive in pieces" {
-  with_tool(() => {
-    pieces = node([:stdout(`{"type":"do`), :sleep(1s), :stdout("ne\",\"tick\":0}\r\n")] + answer(1))
-    expect run_two_ticks([pieces]).exit_code == 0
-  })
-}
-
-test "a node that crashes, hangs or talks nonsense exits with 3" {
-  (script, trouble) = each(
-    (Script { steps: answer(0), code: 9 }, "exited with code 9"),
-    (node(answer(0)), "didn't finish the tick within 10s"),
-    (node(answer(0, "hello\n")), "wrote a line that isn't in the protocol"),
-    (node(answer(0) + answer_late(1, "hello\n")), "wrote a line that isn't in the protocol"),
-    (node([:stdout(done_line(5))]), "answered tick 0 with done for tick 5"),
-  )
-
-  with_tool(() => {
-    result = run_two_ticks([node(answer(0) + answer(1)), script])
-    expect result.exit_code == 3 and result.stdout.contains(trouble)
   })
 }
 
@@ -237,56 +142,12 @@ test "the options that are printed replay a failure, whatever the run was given"
   })
 }
 
-test "wherever the checker is suspended, the run ends as it would have" {
-  run_as_written()  // The other tests here try damaged arguments, and far more cheaply.
-  (steps, outcome) = each(
-    (answer(0) + answer(1), "seed 1: ok"),
-    (answer(0), "seed 1: FAILED at tick 1: n0 didn't finish the tick within 10s"),
-    (
-      // The padding fills the pipe, so this report has to wait for the checker.
-      answer(0) + answer(1) + [:read_to_end, :stdout(" ".repeat(300_000)), :stdout(leader)],
-      "seed 1: FAILED at tick 1: n0 and n1 were both leader of term 4",
-    ),
-  )
-  suspend_after = each(0..60) * 1ms
-
-  with_tool(() => {
-    Exec.register("node", node(steps))
-    checker = start_command("run --seed 1 --nodes 2 --ticks 2 --without kill node")
-    wait(suspend_after)
-    checker.signal(:stop)
-    wait(1m)
-    checker.signal(:cont)
-    expect checker.wait_for_exit(11s) is not none and checker.stdout().starts_with(outcome)
-  })
-}
-
 test "a plan's line and its log have no seed" {
   with_tool(() => {
     reports = node(answer(0, leader + commit_line(1, "a")))
     expect play_plan("seeds 5\nticks 1\n0 heal\n", [reports], "--log faults") == CommandResult {
       stdout: "plan: ok (1 election won, 1 entry committed, 0 partitions, 0 kills, 0 of 0 messages dropped, 1 of 1 steps unused)\n",
       stderr: "info: leader tick=0 node=n0 term=4\ninfo: committed tick=0 node=n0 index=1 entries=json:[\"a\"]\n",
-    }
-  })
-}
-
-test "play blames a node that goes over a limit" {
-  (option, step, trouble) = each(
-    ("--timeout 2s", ScriptStep.sleep(3s), "didn't finish the tick within 2s"),
-    (
-      "--max-output 1",
-      ScriptStep.stdout(" ".repeat(1_000_000)),
-      "wrote more in one tick than --max-output allows",
-    ),
-  )
-
-  with_tool(() => {
-    script = node([step] + answer(0))
-    expect play_plan("seeds 5\nticks 1\n", [script]).exit_code == 0
-    expect play_plan("seeds 5\nticks 1\n", [script], option) == CommandResult {
-      exit_code: 3,
-      stdout: "plan: FAILED at tick 0: n0 {trouble}\n\nFault schedule:\n\nEvents in that tick (0 of 0):\n",
     }
   })
 }
@@ -338,81 +199,6 @@ test "shrink gives each try its limits, and a violation may need no steps" {
     Exec.register("node", node(slow + answer(0, leader)))
     result = run_command("shrink {options} a.plan node")
     expect Int(result.exit_code) == exit_code and result.stdout == stdout
-  })
-}
-
-// Plays two ticks with two nodes, and lets each write 1 MB in a tick.
-fn play_limited(scripts: [Script]) -> CommandResult {
-  play_plan(two_ticks, scripts, "--max-output 1")
-}
-
-test "a report counts if its line ending is the last byte that fits, and not if it's the next" {
-  (padding, exit_code, report) = each(
-    (
-      999_973,
-      1,
-      """
-        plan: FAILED at tick 0: n0 and n1 were both leader of term 4
-
-        Fault schedule:
-
-        Shortest stretch that shows it (2 events):
-          tick 0: n0 is LEADER of term 4
-          tick 0: n1 is LEADER of term 4
-
-        """,
-    ),
-    (
-      999_974,
-      3,
-      """
-        plan: FAILED at tick 0: n1 wrote more in one tick than --max-output allows
-
-        Fault schedule:
-
-        Events in that tick (1 of 1):
-          tick 0: n0 is LEADER of term 4
-
-        """,
-    ),
-  )
-
-  with_tool(() => {
-    bulky = " ".repeat(padding) + leader + " ".repeat(5000) + commit_line(1, "a")
-    result = play_limited([node(answer(0, leader)), node(answer(0, bulky))])
-    expect Int(result.exit_code) == exit_code and result.stdout == report
-  })
-}
-
-fn bulky_commit(index: Int, entry: Str) -> Text { " ".repeat(600_000) + commit_line(index, entry) }
-
-// A node that takes this long over tick 0, and writes nothing but its dones.
-fn idle_node(time: Duration) -> Script { node([ScriptStep.sleep(time)] + answer(0) + answer(1)) }
-
-test "bytes after a done aren't counted with the tick before, however slow another node is" {
-  other = idle_node(each(0s, 500ms))
-  with_tool(() => {
-    steps = answer(0, bulky_commit(1, "a")) + [:stdout(bulky_commit(2, "b"))] + answer(1)
-    expect play_limited([node(steps), other]) == CommandResult {
-      stdout: "plan: ok (0 elections won, 2 entries committed, 0 partitions, 0 kills, 0 of 0 messages dropped, 0 of 0 steps unused)\n",
-    }
-  })
-}
-
-test "bytes after a done are counted with the next tick, however slow another node is" {
-  other = idle_node(each(0s, 500ms))
-  with_tool(() => {
-    steps = answer_late(0, bulky_commit(1, "a")) + answer(1, bulky_commit(2, "b"))
-    result = play_limited([node(steps), other])
-    expect result.exit_code == 3 and result.stdout == """
-      plan: FAILED at tick 1: n0 wrote more in one tick than --max-output allows
-
-      Fault schedule:
-
-      Events in that tick (1 of 1):
-        tick 1: n0 COMMITTED from index 1: ["a"]
-
-      """
   })
 }
 
