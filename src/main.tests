@@ -1,9 +1,7 @@
 // The command line. The other tests that run main are in end_to_end/, and use these scenes.
-import exec { Script, ScriptStep }
-import server/scenarios { CommandResult, read_file, run_command, start_command, wait, write_file }
-import ./end_to_end/scripted {
-  answer, answer_late, leader, node, play_plan, queue_nodes, run_two_ticks, two_ticks,
-}
+import exec { Script }
+import server/scenarios { CommandResult, run_command }
+import ./end_to_end/scripted { run_two_ticks }
 
 with scenarios
 

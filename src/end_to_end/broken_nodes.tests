@@ -1,9 +1,9 @@
-// Nodes that crash, hang or break the protocol.
+// Nodes that crash, hang or break the protocol, and what doesn't count as that.
 import exec { Script }
-import server/scenarios
-import /src/lines { done_line }
+import server/scenarios { CommandResult }
+import /src/lines { done_line, leader_line }
 import /src/main { with_tool }
-import ./scripted { answer, answer_late, leader, node, run_two_ticks }
+import ./scripted { answer, answer_late, leader, node, play_plan, run_two_ticks }
 
 with scenarios
 
@@ -36,5 +36,38 @@ test "a key with half of a surrogate pair is refused" {
     result = run_two_ticks([node(answer(0, save) + answer(1))])
     expect result.exit_code == 3
       and result.stdout.contains("(its key has half of a surrogate pair)")
+  })
+}
+
+test "a line may arrive in pieces" {
+  with_tool(() => {
+    pieces = node([:stdout(`{"type":"do`), :sleep(1s), :stdout("ne\",\"tick\":0}\r\n")] + answer(1))
+    expect run_two_ticks([pieces]).exit_code == 0
+  })
+}
+
+test "a message to nobody ends its node's output, and the other nodes are still heard" {
+  lines = """
+    \{"type":"save","key":"k","value":[1]}
+    \{"type":"send","to":2,"body":0}
+    \{"type":"leader","term":1}
+
+    """
+
+  with_tool(() => {
+    scripts = [node(answer(0) + answer(1, lines)), node(answer(0) + answer(1, leader_line(1)))]
+    expect play_plan("seeds 1 2\nticks 3\n", scripts) == CommandResult {
+      exit_code: 3,
+      stdout: """
+        plan: FAILED at tick 1: n0 sent a message to n2, which doesn't exist
+
+        Fault schedule:
+
+        Events in that tick (2 of 2):
+          tick 1: n0 saved k: [1]
+          tick 1: n1 is LEADER of term 1
+
+        """,
+    }
   })
 }

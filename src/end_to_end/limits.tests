@@ -70,13 +70,6 @@ test "wherever the checker is suspended, the run ends as it would have" {
   })
 }
 
-test "a line may arrive in pieces" {
-  with_tool(() => {
-    pieces = node([:stdout(`{"type":"do`), :sleep(1s), :stdout("ne\",\"tick\":0}\r\n")] + answer(1))
-    expect run_two_ticks([pieces]).exit_code == 0
-  })
-}
-
 test "a report counts if its line ending is the last byte that fits, and not if it's the next" {
   (padding, exit_code, report) = each(
     (

@@ -48,3 +48,22 @@ test "an unsafe character is spelled out wherever a node wrote it" {
     expect result.stdout.contains(shown.replace("@", spelled) + "\n")
   })
 }
+
+test "the unsafe characters that four digits can't hold are printed as surrogate pairs" {
+  with_tool(() => {
+    result = play_plan("seeds 1 2\nticks 3\n", [
+      node(answer(0, commit_line(1, `\udbff\ude80`))),
+      node(answer(0, commit_line(1, `\udbff\udeff`))),
+    ])
+    expect result.exit_code == 1
+      and result.stdout.lines() == [
+        `plan: FAILED at tick 0: committed logs first differ at index 1: n0 had "\udbff\ude80", and n1 has "\udbff\udeff"`,
+        "",
+        "Fault schedule:",
+        "",
+        "Shortest stretch that shows it (2 events):",
+        `  tick 0: n0 COMMITTED from index 1: ["\udbff\ude80"]`,
+        `  tick 0: n1 COMMITTED from index 1: ["\udbff\udeff"]`,
+      ]
+  })
+}

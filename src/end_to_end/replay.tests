@@ -61,3 +61,28 @@ test "the options that are printed replay a failure, whatever the run was given"
     expect run_command("run {replay_options(first)} node") == first
   })
 }
+
+test "a hang's report gives every option that replays it, and its plan can't be shrunk" {
+  without = "--without drop --without delay --without reorder --without duplicate --without partition --without kill"
+  limits = "--timeout 500ms --max-output 2"
+  with_tool(() => {
+    Exec.register("node", node([:sleep(8s)]))
+    result = run_command("run --seed 3 --nodes 1 {without} {limits} --save hung.plan node")
+    expect result.exit_code == 3 and result.stdout == """
+      seed 3: FAILED at tick 0: n0 didn't finish the tick within 500ms
+
+      Fault schedule:
+        messages: 0% dropped, 0% delayed, 0% reordered, 0% duplicated, with lags of up to 10 ticks
+
+      Events in that tick (0 of 0):
+
+      To replay it, run the same nodes with: --seed 3 --nodes 1 --ticks 1 {without} {limits}
+
+      """
+
+    expect run_command("shrink --timeout 500ms hung.plan node") == CommandResult {
+      exit_code: 3,
+      stderr: "leadercheck: can't shrink a plan that fails at tick 0: n0 didn't finish the tick within 500ms\n",
+    }
+  })
+}
