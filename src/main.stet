@@ -18,7 +18,7 @@ import ./sample/node
 import ./sample/raft { Bug }
 import ./schedule { FaultKind, NodeCount, Setup }
 import ./shrink
-import ./transcript
+import ./seeded_plan
 
 // Checks a consensus implementation for split brains and lost writes.
 type Leadercheck =
@@ -115,7 +115,7 @@ fn check(command: Command, options: Options) -> u8 {
     // The plan is saved first, so that it isn't lost if the report's reader has gone.
     var code = exit_code(state)
     if code != 0 and options.save is some(file) {
-      text = transcript.plan_text(setup, state.history.events, state.now + 1)
+      text = seeded_plan.of_run(setup, state.history.events, state.now + 1).text()
       io.save_or_print(file.path(), add => add(text)) catch e {
         code = io.report(2, "leadercheck: can't save the plan: {e}")
       }

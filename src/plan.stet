@@ -1,4 +1,5 @@
-// A run's faults and client requests, written out in a file. README.md describes the format.
+// A run's faults and client requests, written out in a file. README.md describes the format, and
+// this module alone reads and writes it.
 import ./monitor { Node }
 import ./relay { Fate, Partition, Tick }
 import ./schedule { NetworkChange, Request, Start }
@@ -6,7 +7,7 @@ import ./schedule { NetworkChange, Request, Start }
 // There's a seed for each node's first start.
 pub data Plan { seeds: List<u32>, ticks: Int, steps: List<Step> }
 
-// `text` is the step's own words, so that it can be printed unchanged.
+// `text` is the step's own words, so that one which was read from a file is printed unchanged.
 pub data Step { tick: Tick, directive: Directive, text: Text }
 
 pub type Directive =
@@ -38,6 +39,41 @@ pub table Problem   | message: LogLine {
   second_kill       | "this node is already killed in this tick"
   second_restart    | "this node is already restarted in this tick"
 }
+
+pub fn Plan.text(self) -> Text {
+  var text = "seeds {@seeds.map(seed => "{seed}").join(" ")}\nticks {@ticks}\n"
+  for step in @steps { text.add("{step.text}\n") }
+  text
+}
+
+// A step in the usual spelling.
+pub fn Step.new(tick: Tick, take directive: Directive) -> Step {
+  text = "{tick} {spell_directive(directive)}"
+  Step { tick, directive, text }
+}
+
+fn spell_directive(directive: Directive) -> Text {
+  match directive {
+    :network(:partition(partition)) => "partition {spell_partition(partition)}"
+    :network(:heal) => "heal"
+    :restart(start) => "restart n{start.node} {start.seed}"
+    :submit(request) => "submit n{request.node} {request.entry}"
+    :kill(node, line_count) => "kill n{node} {line_count}"
+    :fault(pick, :dropped(_)) => "drop {spell_pick(pick)}"
+    :fault(pick, :delayed(lag)) => "delay {spell_pick(pick)} {lag}"
+    :fault(pick, :reordered(lag)) => "reorder {spell_pick(pick)} {lag}"
+    :fault(pick, :duplicated(lag)) => "duplicate {spell_pick(pick)} {lag}"
+    :fault(_, :on_time) => panic("a message that's on time has no step")
+  }
+}
+
+// A report happens to word a partition in the same way. It has its own code for that, so that it
+// can be reworded without breaking saved plans.
+fn spell_partition(partition: Partition) -> Text {
+  partition.groups().map(nodes => nodes.map(node => "n{node}").join(" ")).join(" | ")
+}
+
+fn spell_pick(pick: Pick) -> Text { "n{pick.from} n{pick.to} {pick.number}" }
 
 // Fails with a Refusal for the first line that's wrong.
 pub fn read(text: Str) -> Plan {
@@ -89,12 +125,6 @@ spec fn clash(a: Directive, b: Directive) -> Bool {
     (:fault(one, _), :fault(other, _)) => one == other
     else => false
   }
-}
-
-pub fn Plan.text(self) -> Text {
-  var text = "seeds {@seeds.map(seed => "{seed}").join(" ")}\nticks {@ticks}\n"
-  for step in @steps { text.add("{step.text}\n") }
-  text
 }
 
 // What a tick can only have one step for.

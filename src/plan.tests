@@ -29,6 +29,12 @@ test "each kind of step is read, and is printed as it was written" {
   ]
 }
 
+test "each kind of step is spelled as it's read, with a partition's nodes in order" {
+  plan = read(every_step)
+  respelled = Plan { ..plan, steps: plan.steps.map(step => Step.new(step.tick, step.directive)) }
+  expect respelled.text() == every_step.replace("n1 | n2 n0", "n0 n2 | n1")
+}
+
 test "comments, blank lines and spacing are left out" {
   expect read("# a\r\n\r\nseeds  1\t2\r\n  # b\nticks 9\n \n 007   kill n1 0 ").text()
     == "seeds 1 2\nticks 9\n007 kill n1 0\n"

@@ -17,6 +17,13 @@ pub fn Partition.healed(node_count: Size) -> Partition {
   Partition { sides: List.filled(node_count, 0) }
 }
 
+// The nodes on each side. The sides are in the order of their first nodes.
+pub fn Partition.groups(self) -> List<List<Node>> {
+  var groups = Map<Int, List<Node>>()
+  for node, side in @sides { groups.get_or_insert(side, []).push(node) }
+  groups.values()
+}
+
 pub table DropReason | description: Literal {
   lost               | "lost"
   partition          | "cut off by the partition"

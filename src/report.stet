@@ -175,7 +175,5 @@ fn describe_fate(fate: Fate) -> Text {
 
 // As in "n0 n2 | n1".
 pub fn describe_partition(partition: Partition) -> Text {
-  var groups = Map<Int, List<Text>>()
-  for node, side in partition.sides { groups.get_or_insert(side, []).push("n{node}") }
-  groups.values().map(names => names.join(" ")).join(" | ")
+  partition.groups().map(nodes => nodes.map(node => "n{node}").join(" ")).join(" | ")
 }

@@ -3,7 +3,7 @@ import ./made_up { committed, led }
 import ./plan { Step }
 import ./run { Reply }
 import ./schedule { Setup }
-import ./transcript
+import ./seeded_plan
 
 type FewNodes = Size where 2 <= it <= 4
 type Rarity = Size where 3 <= it <= 30
@@ -29,7 +29,7 @@ test "a shrunk plan shows the violation in its last tick, and needs each of its 
 ) {
   setup = Setup { seed, node_count }
   seeded = erratic.play(Run.new(setup), 30, rarity)
-  given = plan.read(transcript.plan_text(setup, seeded.history.events, 30))
+  given = plan.read(seeded_plan.of_run(setup, seeded.history.events, 30).text())
   found = shrink(given, tried => erratic.play(Run.of_plan(tried), tried.ticks, rarity))
   expect (found is :violation(_)) == (seeded.failure() is some(:violation(_)))
 

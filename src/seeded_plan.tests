@@ -1,5 +1,4 @@
 import ./erratic
-import ./plan
 import ./relay { Partition }
 import ./run { Run }
 
@@ -15,7 +14,7 @@ fn comparable(events: [Event]) -> List<Event> {
 // Plays a seed, and then its saved plan. Returns the seed's run.
 fn expect_same_events(setup: Setup, ticks: Int, rarity: Size) -> Run {
   seeded = erratic.play(Run.new(setup), ticks, rarity)
-  saved = plan.read(plan_text(setup, seeded.history.events, min(seeded.now + 1, ticks)))
+  saved = plan.read(of_run(setup, seeded.history.events, min(seeded.now + 1, ticks)).text())
   planned = erratic.play(Run.of_plan(saved), saved.ticks, rarity)
   expect comparable(planned.history.events) == comparable(seeded.history.events)
   expect planned.failure() == seeded.failure() and planned.now == seeded.now
