@@ -10,8 +10,9 @@ import exec
 import io
 import system
 import ./event_log { Detail }
+import ./limits { Limits }
 import ./plan { Plan }
-import ./processes { CannotStart, Limits, Processes, default_limits }
+import ./processes { CannotStart, Processes }
 import ./report
 import ./run { Run }
 import ./sample/node
@@ -23,35 +24,25 @@ import ./seeded_plan
 // Checks a consensus implementation for split brains and lost writes.
 type Leadercheck =
   // run PROGRAM as each node, under faults
-  | run(program: cli.Setting, arguments: cli.Rest, Options)
+  | run(program: cli.Setting, arguments: cli.Rest, RunOptions, Limits, LogOptions)
   // run PROGRAM as each node, under just the steps in PLAN
-  | play(plan: cli.File, program: cli.Rest, PlayOptions)
+  | play(plan: cli.File, program: cli.Rest, Limits, LogOptions)
   // print PLAN with only the steps that its violation needs
-  | shrink(plan: cli.File, program: cli.Rest, ShrinkOptions)
+  | shrink(plan: cli.File, program: cli.Rest, Limits)
   // be a Raft node to try it on
   | sample_node(SampleOptions)
 
-data Options {
-  seed: u64?,  // the first run's seed (default: a random one)
-  runs: Count = 1,  // how many seeds to try, counting up, until one fails
-  nodes: NodeCount = 5,  // the size of the cluster
-  ticks: Count = 2000,  // the length of each run
+data RunOptions {
+  seed: u64?,                // the first run's seed (default: a random one)
+  runs: Count = 1,           // how many seeds to try, counting up, until one fails
+  nodes: NodeCount = 5,      // the size of the cluster
+  ticks: Count = 2000,       // the length of each run
   without: List<FaultKind>,  // leave out a kind of fault
-  save: cli.File?,  // where to write the plan of a run that fails
-  timeout: Timeout = default_limits.timeout,  // the real time that a node has to finish a tick
-  max_output: Count = default_limits.output_mb,  // the megabytes that a node may write in a tick
+  save: cli.File?,           // where to write the plan of a run that fails
+}
+
+data LogOptions {
   log: Detail = :nothing,  // what to log to standard error
-}
-
-data PlayOptions {
-  timeout: Timeout = default_limits.timeout,     // the real time that a node has to finish a tick
-  max_output: Count = default_limits.output_mb,  // the megabytes that a node may write in a tick
-  log: Detail = :nothing,                        // what to log to standard error
-}
-
-data ShrinkOptions {
-  timeout: Timeout = default_limits.timeout,     // the real time that a node has to finish a tick
-  max_output: Count = default_limits.output_mb,  // the megabytes that a node may write in a tick
 }
 
 data SampleOptions {
@@ -59,26 +50,11 @@ data SampleOptions {
 }
 
 type Count = Int where it >= 1, "has to be at least 1"
-type Timeout = Duration where it > 0s, "has to be more than 0s"
 
 Leadercheck is cli.Cli
+RunOptions is cli.Cli { without as "--without FAULT", save as "--save FILE" }
+LogOptions is cli.Cli { log as "--log DETAIL" }
 SampleOptions is cli.Cli { bug as "--bug BUG" }
-
-Options is cli.Cli {
-  without as "--without FAULT",
-  save as "--save FILE",
-  timeout as "--timeout DURATION",
-  max_output as "--max-output MB",
-  log as "--log DETAIL"
-}
-
-PlayOptions is cli.Cli {
-  timeout as "--timeout DURATION", max_output as "--max-output MB", log as "--log DETAIL"
-}
-
-ShrinkOptions is cli.Cli {
-  timeout as "--timeout DURATION", max_output as "--max-output MB"
-}
 
 fn play(command: Command, take state: Run, ticks: Int, limits: Limits, detail: Detail) -> Run {
   var nodes = Processes.new(command, limits)
@@ -105,12 +81,11 @@ fn exit_code(state: Run) -> u8 {
   }
 }
 
-fn check(command: Command, options: Options) -> u8 {
-  limits = Limits { timeout: options.timeout, output_mb: options.max_output }
+fn check(command: Command, options: RunOptions, limits: Limits, detail: Detail) -> u8 {
   var seed = options.seed else u64(Random.below(1_000_000_000))
   for _ in 0..options.runs {
     setup = Setup { seed, node_count: options.nodes, without: copy options.without }
-    state = play(command, Run.new(setup), options.ticks, limits, options.log)
+    state = play(command, Run.new(setup), options.ticks, limits, detail)
 
     // The plan is saved first, so that it isn't lost if the report's reader has gone.
     var code = exit_code(state)
@@ -137,16 +112,14 @@ fn read_plan(path: Path) -> Plan {
   plan.read(bytes.utf8_lossy())
 }
 
-fn check_plan(command: Command, path: Path, options: PlayOptions) -> u8 {
-  limits = Limits { timeout: options.timeout, output_mb: options.max_output }
+fn check_plan(command: Command, path: Path, limits: Limits, detail: Detail) -> u8 {
   given = read_plan(path)
-  state = play(command, Run.of_plan(given), given.ticks, limits, options.log)
+  state = play(command, Run.of_plan(given), given.ticks, limits, detail)
   io.write_stdout(report.outcome(state, limits))
   exit_code(state)
 }
 
-fn shrink_plan(command: Command, path: Path, options: ShrinkOptions) -> u8 {
-  limits = Limits { timeout: options.timeout, output_mb: options.max_output }
+fn shrink_plan(command: Command, path: Path, limits: Limits) -> u8 {
   outcome = shrink.shrink(
     read_plan(path),
     candidate => play(command, Run.of_plan(candidate), candidate.ticks, limits, :nothing),
@@ -185,12 +158,16 @@ fn with_nodes(
 fn main() -> u8 {
   subcommand = cli.read<Leadercheck>("leadercheck") catch e { return cli.report(e) }
   match subcommand {
-    :run(program, arguments, options) =>
-      with_nodes([program.setting()] + arguments.settings(), command => check(command, options))
-    :play(file, program, options) =>
-      with_nodes(program.settings(), command => check_plan(command, file.path(), options))
-    :shrink(file, program, options) =>
-      with_nodes(program.settings(), command => shrink_plan(command, file.path(), options))
+    :run(program, arguments, options, limits, logging) => with_nodes(
+      [program.setting()] + arguments.settings(),
+      command => check(command, options, limits, logging.log),
+    )
+    :play(file, program, limits, logging) => with_nodes(
+      program.settings(),
+      command => check_plan(command, file.path(), limits, logging.log),
+    )
+    :shrink(file, program, limits) =>
+      with_nodes(program.settings(), command => shrink_plan(command, file.path(), limits))
     :sample_node(options) => {
       node.serve(options.bug) catch e { return io.report(2, "leadercheck: sample-node: {e}") }
       0

@@ -27,3 +27,14 @@ test "a program that can't start, or a bad option, exits with 2" {
     }
   })
 }
+
+test "each command that runs nodes has the limits in its help" {
+  subcommand = each("run", "play", "shrink")
+  with_tool(() => {
+    expect run_command("{subcommand} --help").stdout.contains("""
+        --timeout DURATION  the real time that a node has to finish a tick (10s by default)
+        --max-output MB     the megabytes that a node may write in a tick (16 by default)
+
+      """)
+  })
+}

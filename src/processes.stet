@@ -6,6 +6,7 @@ import streams
 import system
 import tasks
 import unix { Machine }
+import ./limits { Limits }
 import ./monitor { Node }
 import ./protocol { Output }
 import ./relay { Tick }
@@ -13,14 +14,6 @@ import ./run { Reply, Round }
 
 // The node's program didn't start. That says nothing about its consensus.
 pub data CannotStart { reason: LogLine }
-
-// What a node may use in one tick: real time, and megabytes of output. They end a run whose node is
-// stuck in a loop.
-pub data Limits { timeout: Duration, output_mb: Int }
-
-pub const default_limits = Limits { timeout: 10s, output_mb: 16 }
-
-fn Limits.allows(self, byte_count: Int) -> Bool { byte_count.ceil_div(1_000_000) <= @output_mb }
 
 // How long the nodes have to exit when a run is over, and how long a program that a node started
 // has to pass on its output once the node has exited. It's shorter than a tick's usual timeout,

@@ -48,7 +48,7 @@ test "a line counts exactly when it ends within the limit" (reports: FewLines, d
   }
 
   Exec.register("node", node(steps + done.steps(done_line(0))))
-  var nodes = Processes.new("node", Limits { ..default_limits, output_mb: 1 })
+  var nodes = Processes.new("node", Limits { output_mb: 1 })
   replies =
     nodes.exchange(Round { tick: 0, starts: [0], inputs: Map.of_pairs([(0, [])]), kills: [] })
   expect terms(replies[0]) == fitting
@@ -100,7 +100,7 @@ test "a node's bytes alone decide which lines count in each tick, and whether it
 
   Exec.register_once("node", node(steps))
   Exec.register_once("node", node(other_steps))
-  var nodes = Processes.new("node", Limits { ..default_limits, output_mb: 1 })
+  var nodes = Processes.new("node", Limits { output_mb: 1 })
   for tick, lines in owned {
     var total = 0, fitting = List<Int>()
     for (length, term) in lines {

@@ -1,7 +1,7 @@
 // Puts the outcome of a run into words.
 import ./history { Action, Event, History }
+import ./limits { Limits, default_limits }
 import ./monitor { Node, Violation }
-import ./processes { Limits, default_limits }
 import ./relay { Fate, Message, Partition, Tick }
 import ./run { Run }
 import ./schedule { FaultKind, Schedule, Setup }
