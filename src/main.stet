@@ -56,84 +56,22 @@ RunOptions is cli.Cli { without as "--without FAULT", save as "--save FILE" }
 LogOptions is cli.Cli { log as "--log DETAIL" }
 SampleOptions is cli.Cli { bug as "--bug BUG" }
 
-fn play(command: Command, take state: Run, ticks: Int, limits: Limits, detail: Detail) -> Run {
-  var nodes = Processes.new(command, limits)
-  while state.now < ticks and state.failure() is none {
-    logged = state.history.events.size
-    state.play_tick(round => nodes.exchange(round))
-    event_log.log(state.history.events[logged..], state.source.seed(), detail)
-  }
-
-  if state.failure() is none {
-    logged = state.history.events.size
-    state.finish(nodes.finish())
-    event_log.log(state.history.events[logged..], state.source.seed(), detail)
-  }
-
-  nodes.stop_all()
-  state
-}
-
-fn exit_code(state: Run) -> u8 {
-  match state.failure() else return 0 {
-    :violation(_) => 1
-    :broken_node(_, _) => 3
-  }
-}
-
-fn check(command: Command, options: RunOptions, limits: Limits, detail: Detail) -> u8 {
-  var seed = options.seed else u64(Random.below(1_000_000_000))
-  for _ in 0..options.runs {
-    setup = Setup { seed, node_count: options.nodes, without: copy options.without }
-    state = play(command, Run.new(setup), options.ticks, limits, detail)
-
-    // The plan is saved first, so that it isn't lost if the report's reader has gone.
-    var code = exit_code(state)
-    if code != 0 and options.save is some(file) {
-      text = seeded_plan.of_run(setup, state.history.events, state.now + 1).text()
-      io.save_or_print(file.path(), add => add(text)) catch e {
-        code = io.report(2, "leadercheck: can't save the plan: {e}")
-      }
-    }
-
-    io.write_stdout(report.outcome(state, limits))
-    if code != 0 { return code }
-    seed = seed +% 1
-  }
-
-  0
-}
-
-type UnreadablePlan { cause: io.Error }
-
-// Bytes that aren't UTF-8 do no harm in a comment, and anywhere else their line is refused.
-fn read_plan(path: Path) -> Plan {
-  bytes = io.read(path) catch cause { fail UnreadablePlan { cause } }
-  plan.read(bytes.utf8_lossy())
-}
-
-fn check_plan(command: Command, path: Path, limits: Limits, detail: Detail) -> u8 {
-  given = read_plan(path)
-  state = play(command, Run.of_plan(given), given.ticks, limits, detail)
-  io.write_stdout(report.outcome(state, limits))
-  exit_code(state)
-}
-
-fn shrink_plan(command: Command, path: Path, limits: Limits) -> u8 {
-  outcome = shrink.shrink(
-    read_plan(path),
-    candidate => play(command, Run.of_plan(candidate), candidate.ticks, limits, :nothing),
-  )
-
-  match outcome {
-    :violation(shrunk) => {
-      io.write_stdout(shrunk.text())
+fn main() -> u8 {
+  subcommand = cli.read<Leadercheck>("leadercheck") catch e { return cli.report(e) }
+  match subcommand {
+    :run(program, arguments, options, limits, logging) => with_nodes(
+      [program.setting()] + arguments.settings(),
+      command => run_seeds(command, options, limits, logging.log),
+    )
+    :play(file, program, limits, logging) => with_nodes(
+      program.settings(),
+      command => play_plan(command, file.path(), limits, logging.log),
+    )
+    :shrink(file, program, limits) =>
+      with_nodes(program.settings(), command => shrink_plan(command, file.path(), limits))
+    :sample_node(options) => {
+      node.serve(options.bug) catch e { return io.report(2, "leadercheck: sample-node: {e}") }
       0
-    }
-    :passed => io.report(2, "leadercheck: the plan shows no violation")
-    :broken_node(tick, culprit, trouble) => {
-      reason = system.unquoted_line(report.printable(report.blame(culprit, trouble)))
-      io.report(3, "leadercheck: can't shrink a plan that fails at tick {tick}: {reason}")
     }
   }
 }
@@ -155,22 +93,89 @@ fn with_nodes(
   }
 }
 
-fn main() -> u8 {
-  subcommand = cli.read<Leadercheck>("leadercheck") catch e { return cli.report(e) }
-  match subcommand {
-    :run(program, arguments, options, limits, logging) => with_nodes(
-      [program.setting()] + arguments.settings(),
-      command => check(command, options, limits, logging.log),
-    )
-    :play(file, program, limits, logging) => with_nodes(
-      program.settings(),
-      command => check_plan(command, file.path(), limits, logging.log),
-    )
-    :shrink(file, program, limits) =>
-      with_nodes(program.settings(), command => shrink_plan(command, file.path(), limits))
-    :sample_node(options) => {
-      node.serve(options.bug) catch e { return io.report(2, "leadercheck: sample-node: {e}") }
+fn run_seeds(command: Command, options: RunOptions, limits: Limits, detail: Detail) -> u8 {
+  var seed = options.seed else u64(Random.below(1_000_000_000))
+  for _ in 0..options.runs {
+    setup = Setup { seed, node_count: options.nodes, without: copy options.without }
+    state = drive_nodes(command, Run.new(setup), options.ticks, limits, detail)
+
+    // The plan is saved first, so that it isn't lost if the report's reader has gone.
+    var code = exit_code(state)
+    if code != 0 and options.save is some(file) {
+      text = seeded_plan.of_run(setup, state.history.events, state.now + 1).text()
+      io.save_or_print(file.path(), add => add(text)) catch e {
+        code = io.report(2, "leadercheck: can't save the plan: {e}")
+      }
+    }
+
+    io.write_stdout(report.outcome(state, limits))
+    if code != 0 { return code }
+    seed = seed +% 1
+  }
+
+  0
+}
+
+fn play_plan(command: Command, path: Path, limits: Limits, detail: Detail) -> u8 {
+  given = read_plan(path)
+  state = drive_nodes(command, Run.of_plan(given), given.ticks, limits, detail)
+  io.write_stdout(report.outcome(state, limits))
+  exit_code(state)
+}
+
+fn shrink_plan(command: Command, path: Path, limits: Limits) -> u8 {
+  outcome = shrink.shrink(
+    read_plan(path),
+    candidate => drive_nodes(command, Run.of_plan(candidate), candidate.ticks, limits, :nothing),
+  )
+
+  match outcome {
+    :violation(shrunk) => {
+      io.write_stdout(shrunk.text())
       0
     }
+    :passed => io.report(2, "leadercheck: the plan shows no violation")
+    :broken_node(tick, culprit, trouble) =>
+      io.report(3, "leadercheck: {report.cannot_shrink(tick, culprit, trouble)}")
+  }
+}
+
+type UnreadablePlan { cause: io.Error }
+
+// Bytes that aren't UTF-8 do no harm in a comment, and anywhere else their line is refused.
+fn read_plan(path: Path) -> Plan {
+  bytes = io.read(path) catch cause { fail UnreadablePlan { cause } }
+  plan.read(bytes.utf8_lossy())
+}
+
+// Carries out a run on fresh processes, until it has had this many ticks or has failed.
+fn drive_nodes(
+  command: Command,
+  take state: Run,
+  ticks: Int,
+  limits: Limits,
+  detail: Detail,
+) -> Run {
+  var nodes = Processes.new(command, limits)
+  while state.now < ticks and state.failure() is none {
+    logged = state.history.events.size
+    state.play_tick(round => nodes.exchange(round))
+    event_log.log(state.history.events[logged..], state.source.seed(), detail)
+  }
+
+  if state.failure() is none {
+    logged = state.history.events.size
+    state.finish(nodes.finish())
+    event_log.log(state.history.events[logged..], state.source.seed(), detail)
+  }
+
+  nodes.stop_all()
+  state
+}
+
+fn exit_code(state: Run) -> u8 {
+  match state.failure() else return 0 {
+    :violation(_) => 1
+    :broken_node(_, _) => 3
   }
 }

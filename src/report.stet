@@ -1,4 +1,5 @@
 // Puts the outcome of a run into words.
+import system
 import ./history { Action, Event, History }
 import ./limits { Limits, default_limits }
 import ./monitor { Node, Violation }
@@ -13,7 +14,7 @@ pub fn outcome(state: Run, limits: Limits) -> Text {
   failure = state.failure() else return "{summary(state)}\n"
   (headline, evidence) = match failure {
     :violation(violation) => explain_violation(state.history, violation)
-    :broken_node(node, trouble) => (blame(node, trouble), last_tick(state))
+    :broken_node(node, trouble) => (describe_trouble(node, trouble), last_tick(state))
   }
 
   var lines = ["{name(state.source)}: FAILED at tick {state.now}: {headline}", ""]
@@ -30,10 +31,16 @@ pub fn outcome(state: Run, limits: Limits) -> Text {
   lines.map(line => printable(line) + "\n").join("")
 }
 
-pub fn blame(node: Node, trouble: Str) -> Text { "n{node} {trouble}" }
+// Why `shrink` prints no plan if the given one ends in a broken node.
+pub fn cannot_shrink(tick: Tick, node: Node, trouble: Str) -> LogLine {
+  reason = printable(describe_trouble(node, trouble))
+  "can't shrink a plan that fails at tick {tick}: {system.unquoted_line(reason)}"
+}
+
+fn describe_trouble(node: Node, trouble: Str) -> Text { "n{node} {trouble}" }
 
 // Spells out each character that's unsafe to send to a terminal, as JSON would.
-pub fn printable(text: Str) -> Text {
+fn printable(text: Str) -> Text {
   var shown = ""
   for c in text.chars {
     if c.is_unsafe_to_print() { shown.add(escape(Int(c))) } else { shown.push_char(c) }
