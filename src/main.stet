@@ -18,8 +18,8 @@ import ./run { Run }
 import ./sample/node
 import ./sample/raft { Bug }
 import ./schedule { FaultKind, NodeCount, Setup }
-import ./shrink
 import ./seeded_plan
+import ./shrink
 
 // Checks a consensus implementation for split brains and lost writes.
 type Leadercheck =

@@ -2,14 +2,13 @@
 import children { Children }
 import exec
 import json
-import streams
 import system
 import tasks
 import unix { Machine }
 import ./limits { Limits }
 import ./monitor { Node }
-import ./protocol { Output }
 import ./relay { Tick }
+import ./reply_reader { ReplyReader }
 import ./run { Reply, Round }
 
 // The node's program didn't start. That says nothing about its consensus.
@@ -23,17 +22,8 @@ const exit_grace = 1s
 // The longest single wait for the nodes, and so the most that a pause of the checker can cost them.
 const longest_wait = 50ms
 
-type Process {
-  lines: streams.LineReader,
-  unread: List<u8> = [],
-  // How much of its output has come, and where in it the current tick's bytes begin.
-  received: Size = 0,
-  tick_start: Size = 0,
-  is_paused: Bool = false,
-  exit: exec.ExitStatus? = none,
-}
+type Process { output: ReplyReader, is_paused: Bool = false }
 
-// Dropping this kills the nodes.
 pub type Processes {
   command: Command,
   limits: Limits,
@@ -48,7 +38,7 @@ pub fn Processes.new(take command: Command, limits: Limits) -> Processes {
 pub fn Processes.exchange(edit self, round: Round) -> Map<Node, Reply> {
   for node in round.starts { @start(node) }
   for node, inputs in round.inputs {
-    @by_node[node].begin_tick()
+    @by_node[node].output.begin_tick()
     var lines = ""
     for input in inputs { lines.add("{json.encode(input)}\n") }
 
@@ -56,7 +46,7 @@ pub fn Processes.exchange(edit self, round: Round) -> Map<Node, Reply> {
     _ = @children.send(node, lines)
   }
 
-  var replies = @collect_replies(round.inputs.keys(), round.tick)
+  var replies = @await_tick(round.inputs.keys(), round.tick)
   for node in round.kills { @kill(node, edit replies[node]) }
   replies
 }
@@ -77,6 +67,8 @@ pub fn Processes.finish(edit self) -> Map<Node, Reply> {
   replies
 }
 
+// Kills the nodes that are left, and waits until they and their programs are gone, so that none can
+// overlap with the next run. Dropping them kills them too, but doesn't promise to wait.
 pub fn Processes.stop_all(edit self) { @children.stop_all() }
 
 fn Processes.start(edit self, node: Node) {
@@ -101,43 +93,44 @@ fn Processes.start(edit self, node: Node) {
     panic("a node is only started after its last process has gone")
   }
 
-  @by_node[node] = Process { lines: streams.LineReader.new(system.no_limit) }
+  @by_node[node] = Process { output: ReplyReader.new(@limits) }
 }
 
 // Ends a node's process, and adds what it had written after its `done` to its reply.
 fn Processes.kill(edit self, node: Node, edit reply: Reply) {
   @children.stop(node)
-  while @by_node[node].exit is none and not tasks.is_canceled() { @receive() }
-  if reply.trouble is none { @by_node[node].read_late(edit reply, @limits) }
+  while not @by_node[node].output.has_ended() and not tasks.is_canceled() { @receive() }
+  if reply.trouble is none { @by_node[node].output.read_late(edit reply) }
   _ = @by_node.swap_remove(node)
 }
 
 // Waits until each node has finished the tick, or has shown that it won't.
-fn Processes.collect_replies(edit self, nodes: [Node], tick: Tick) -> Map<Node, Reply> {
+fn Processes.await_tick(edit self, nodes: [Node], tick: Tick) -> Map<Node, Reply> {
   var replies = Map.of(nodes, node => (node, Reply {}))
-  overdue = @read_replies(nodes, edit replies, tick, @limits.timeout)
+  overdue = @unfinished_after(@limits.timeout, nodes, edit replies, tick)
 
   // A node that has exited isn't hanging, though its last output may still be on its way.
   exited = overdue.filter(node => @has_exited(node))
   hung = overdue.filter(node => not exited.has(node))
-  for node in hung + @read_replies(exited, edit replies, tick, exit_grace) {
+  for node in hung + @unfinished_after(exit_grace, exited, edit replies, tick) {
     replies[node].trouble = "didn't finish the tick within {@limits.timeout}"
   }
 
   replies
 }
 
-// Returns the nodes whose replies aren't complete within `time`.
-fn Processes.read_replies(
+// Fills in the nodes' replies for up to `time`, and returns the nodes whose replies aren't
+// complete.
+fn Processes.unfinished_after(
   edit self,
+  time: Duration,
   nodes: [Node],
   edit replies: Map<Node, Reply>,
   tick: Tick,
-  time: Duration,
 ) -> List<Node> {
   var time_left = time, waiting = copy nodes
   loop {
-    waiting.retain(node => not @by_node[node].read_reply(edit replies[node], tick, @limits))
+    waiting.retain(node => not @by_node[node].output.read_to_done(edit replies[node], tick))
     if waiting.is_empty() or time_left <= 0s or tasks.is_canceled() { return waiting }
     @receive_within(edit time_left)
   }
@@ -146,6 +139,9 @@ fn Processes.read_replies(
 // True if the node's own process has gone, even while a program that it started runs on.
 fn Processes.has_exited(self, node: Node) -> Bool {
   child = @children.child(node) else return true
+
+  // Exec gives 0 for a child that it knows is gone, and Machine would refuse that as an id. Exec
+  // only knows once the child's programs have gone too, so until then the machine is asked.
   pid = Exec.pid(child)
   pid == 0 or Machine.process(pid) is :failed(:missing)
 }
@@ -164,8 +160,8 @@ fn Processes.receive(edit self) {
   @children.wait()
   while @children.next() is some(event) {
     match event {
-      :output(node, bytes) => @by_node[node].take_bytes(bytes)
-      :exited(node, result) => @by_node[node].exit = result.status
+      :output(node, bytes) => @by_node[node].output.add(bytes)
+      :exited(node, result) => @by_node[node].output.end(describe_exit(result.status))
       :error(_, _) | :writable(_) => {}
     }
   }
@@ -175,79 +171,10 @@ fn Processes.receive(edit self) {
 // Dropping the rest won't do, since it may belong to a later tick, and fit there.
 fn Processes.hold_back_floods(edit self) {
   for node, edit process in @by_node {
-    is_flooding = not @limits.allows(process.received - process.lines.at)
-    if is_flooding != process.is_paused { @children.pause(node, :output, is_flooding) }
-    process.is_paused = is_flooding
+    is_flooded = process.output.is_flooded()
+    if is_flooded != process.is_paused { @children.pause(node, :output, is_flooded) }
+    process.is_paused = is_flooded
   }
-}
-
-fn Process.take_bytes(edit self, bytes: [u8]) {
-  @received += bytes.size
-  @unread.extend(bytes)
-}
-
-// A tick's bytes begin after the last line that was read, which was a `done`.
-fn Process.begin_tick(edit self) { @tick_start = @lines.at }
-
-// Adds the lines that have come so far to `reply`, and returns true if it's complete. Whatever
-// follows `done` is left for the next tick, so it doesn't matter how the output was cut into
-// chunks.
-fn Process.read_reply(edit self, edit reply: Reply, tick: Tick, limits: Limits) -> Bool {
-  while @next_output(edit reply, limits) is some(output) {
-    if output is :done(time) {
-      if time.tick != tick {
-        reply.trouble = "answered tick {tick} with done for tick {time.tick}"
-      }
-
-      return true
-    }
-
-    reply.outputs.push(output)
-  }
-
-  reply.trouble = reply.trouble else @exit.map(describe_exit)
-  reply.trouble is not none
-}
-
-// Adds the lines that a process left unread when it ended. No next tick will take them.
-fn Process.read_late(edit self, edit reply: Reply, limits: Limits) {
-  while @next_output(edit reply, limits) is some(output) {
-    if output is :done(time) {
-      reply.trouble = "wrote an extra done, for tick {time.tick}"
-      return
-    }
-
-    reply.late.push(output)
-  }
-}
-
-// Returns none if no more has come, or if there's trouble, which it puts in `reply`.
-fn Process.next_output(edit self, edit reply: Reply, limits: Limits) -> Output? {
-  has_line = @next_line()
-  line_end = if has_line { @lines.at } else { @received }
-  if not limits.allows(line_end - @tick_start) {
-    reply.trouble = "wrote more in one tick than --max-output allows"
-    return none
-  }
-
-  if has_line {
-    return protocol.read_output(@lines.line()) catch e {
-      reply.trouble = describe_bad_line(@lines.line(), e)
-      return none
-    }
-  }
-
-  // The end of a process can cut its last line short. That line counts if it's whole.
-  if @exit is none or not @next_line(has_ended: true) { return none }
-  protocol.read_output(@lines.line()) catch _ { return none }
-}
-
-fn Process.next_line(edit self, has_ended: Bool = false) -> Bool {
-  @lines.next_from_buffer(edit @unread, has_ended) catch _ { panic("lines have no limit") }
-}
-
-fn describe_bad_line(line: [u8], cause: json.Error) -> Text {
-  "wrote a line that isn't in the protocol ({cause}): {line.utf8_lossy().first_bytes(200)}"
 }
 
 fn describe_exit(status: exec.ExitStatus) -> Text {
