@@ -1,11 +1,12 @@
 // One run of a cluster, a tick at a time. It uses no ports, so what it does depends only on the
 // source and on the nodes' replies, and not on how fast they come or which comes first.
 import json { RawJson }
-import ./history { Action, Event, History }
+import ./history { History }
 import ./monitor { Node, Violation }
 import ./plan { Plan }
 import ./playback { Playback }
 import ./protocol { Incoming, Init, Input, Outgoing, Output, Submit, Time }
+import ./recording
 import ./relay { Fate, Flight, Message, MessageId, Partition, Relay, Tick }
 import ./schedule { Agenda, KillPoint, Request, Schedule, Setup }
 import ./source { Source }
@@ -82,39 +83,9 @@ fn Run.of(take source: Source) -> Run {
 
 pub fn Run.node_count(self) -> Size { @source.node_count() }
 
+// True if the run hasn't failed. It's here, and not with the other terms that claims use, since it
+// reads a private field.
 spec fn Run.is_sound(self) -> Bool { @history.violation is none and @broken is none }
-
-// True if no node was in trouble, and all that each wrote is among the events from `since` on.
-spec fn are_on_record(replies: Map<Node, Reply>, events: [Event], since: Int) -> Bool {
-  every node, reply in replies { is_on_record(node, reply, events, since) }
-}
-
-spec fn is_on_record(node: Node, reply: Reply, events: [Event], since: Int) -> Bool {
-  reply.trouble is none and any start in since..=events.size {
-    are_recorded(node, reply.outputs + reply.late, events, start)
-  }
-}
-
-// Each output has an event of its own, in order, even if it repeats an earlier one.
-spec fn are_recorded(node: Node, outputs: [Output], events: [Event], start: Int) -> Bool {
-  0 <= start <= events.size - outputs.size
-    and every at, output in outputs { records(events[start + at].action, node, output) }
-}
-
-spec fn records(action: Action, node: Node, output: Output) -> Bool {
-  match (action, output) {
-    (:led(by, term), :leader(leader)) => by == node and term == leader.term
-    (:committed(by, index, entries), :commit(commit)) => by == node
-      and index == commit.index
-      and if commit.normalized_entries() returns normalized { entries == normalized }
-    (:installed(by, index), :snapshot(snapshot)) => by == node and index == snapshot.index
-    (:sent(message, _), :send(outgoing)) => message.from == node
-      and message.to == outgoing.to
-      and if outgoing.body.json() returns body { message.body == body }
-    (:saved(by, key, _) | :save_lost(by, key), :save(save)) => by == node and key == save.key
-    else => false
-  }
-}
 
 // A broken node doesn't hide a violation in the same tick.
 pub fn Run.failure(self) -> Failure? {
@@ -137,11 +108,11 @@ pub fn Run.failure(self) -> Failure? {
 // Plays one tick. `exchange` carries out the round, and returns the reply of each node in it.
 pub fn Run.play_tick<E>(edit self, exchange: fn(Round) -> Map<Node, Reply> fails E) uses nothing {
   require @failure() is none
-  claim before Run.ask(asking, round, _) { is_right_round(round, old self, asking) }
+  claim before Run.ask(asking, round, _) { traffic.is_right_round(round, old self, asking) }
   claim Run.ask.calls.size <= 1
   claim if succeeds and @is_sound() {
     last Run.ask(_, _, _) returned replies
-      and are_on_record(replies, @history.events, old @history.events.size)
+      and recording.has_all_replies(@history.events, old @history.events.size, replies)
   }
 
   agenda = @source.agenda(@now)
@@ -159,26 +130,9 @@ fn Run.ask<E>(
   exchange(round)
 }
 
-// True if the nodes that are running are given just the messages that were delivered since `was`,
-// all of those may arrive, and none that's due and has a clear path is missing.
-spec fn is_right_round(round: Round, was: Run, now: Run) -> Bool {
-  (events, since) = (now.history.events, was.history.events.size)
-  traffic.may_all_arrive(events, since)
-    and every node, inputs in round.inputs {
-      not traffic.is_down(events, node)
-        and traffic.hands_over(inputs, traffic.deliveries(events, since, node))
-    }
-    and every _, flight in was.relay.in_flight {
-      if flight.due <= was.now and traffic.has_clear_path(events, flight.message) {
-        round.inputs.has(flight.message.to)
-          and traffic.deliveries(events, since, flight.message.to).has(flight.message)
-      }
-    }
-}
-
 // Injects the tick's faults, and works out all that each node is given.
 fn Run.start_round(edit self, agenda: Agenda) -> Round {
-  claim is_right_round(result, old self, self)
+  claim traffic.is_right_round(result, old self, self)
   claim every _, flight in @relay.in_flight { flight.due > @now }
 
   spec flights = @relay.in_flight
@@ -187,19 +141,22 @@ fn Run.start_round(edit self, agenda: Agenda) -> Round {
 
   var inputs = List.filled(@node_count(), List<Input>())
   for start in agenda.starts {
-    invariant since <= @history.events.size and are_right_so_far(inputs, @history.events, since)
+    invariant since <= @history.events.size
+      and traffic.inputs_match_history(inputs, @history.events, since)
 
     inputs[start.node].push(@start(start))
   }
 
   while @settle_next(edit inputs, proof_only(since)) {
-    invariant since <= @history.events.size and are_right_so_far(inputs, @history.events, since)
-    invariant none_withheld(flights, self, inputs.size, since)
+    invariant since <= @history.events.size
+      and traffic.inputs_match_history(inputs, @history.events, since)
+    invariant traffic.none_withheld(flights, self, inputs.size, since)
   }
 
   for request in agenda.submits {
-    invariant since <= @history.events.size and are_right_so_far(inputs, @history.events, since)
-    invariant none_withheld(flights, self, inputs.size, since)
+    invariant since <= @history.events.size
+      and traffic.inputs_match_history(inputs, @history.events, since)
+    invariant traffic.none_withheld(flights, self, inputs.size, since)
 
     @submit(request, edit inputs)
   }
@@ -235,7 +192,7 @@ fn Run.with_ticks(self, take inputs: List<List<Input>>) -> Map<Node, List<Input>
 pub fn Run.finish(edit self, replies: Map<Node, Reply>) uses nothing {
   require @failure() is none, @now > 0
   claim if @is_sound() {
-    are_on_record(replies, @history.events, old @history.events.size)
+    recording.has_all_replies(@history.events, old @history.events.size, replies)
   }
 
   @now -= 1
@@ -268,12 +225,13 @@ fn Run.start(edit self, start: schedule.Start) -> Input {
 
 // Delivers or drops the next message that's due. Returns false if there's none.
 fn Run.settle_next(edit self, edit inputs: [List<Input>], since: ProofOnly<Size>) -> Bool {
-  proved require since <= @history.events.size and are_right_so_far(inputs, @history.events, since)
-  claim are_right_so_far(inputs, @history.events, since)
+  proved require since <= @history.events.size
+    and traffic.inputs_match_history(inputs, @history.events, since)
+  claim traffic.inputs_match_history(inputs, @history.events, since)
   claim result or every _, flight in @relay.in_flight { flight.due > @now }
   claim every flights: Map<MessageId, Flight> {
-    if none_withheld(flights, old self, inputs.size, since) {
-      none_withheld(flights, self, inputs.size, since)
+    if traffic.none_withheld(flights, old self, inputs.size, since) {
+      traffic.none_withheld(flights, self, inputs.size, since)
     }
   }
 
@@ -297,28 +255,6 @@ fn Run.settle_next(edit self, edit inputs: [List<Input>], since: ProofOnly<Size>
   true
 }
 
-spec fn are_right_so_far(inputs: [List<Input>], events: [Event], since: Size) -> Bool {
-  traffic.may_all_arrive(events, since) and every node, received in inputs {
-    traffic.hands_over(received, traffic.deliveries(events, since, node))
-  }
-}
-
-// True if each of these flights whose path is clear is still on its way, or has been delivered.
-spec fn none_withheld(
-  flights: Map<MessageId, Flight>,
-  run: Run,
-  node_count: Size,
-  since: Size,
-) -> Bool {
-  every id, flight in flights {
-    if traffic.has_clear_path(run.history.events, flight.message) {
-      run.relay.in_flight.get(id) == flight
-        or (flight.message.to < node_count
-          and traffic.deliveries(run.history.events, since, flight.message.to).has(flight.message))
-    }
-  }
-}
-
 fn Run.submit(edit self, request: Request, edit inputs: [List<Input>]) {
   Request { node, entry } = request
   @history.record(@now, :submitted(node, entry))
@@ -328,14 +264,14 @@ fn Run.submit(edit self, request: Request, edit inputs: [List<Input>]) {
 // A violation ends the run at once, but the other nodes are still heard after one has broken.
 fn Run.take_replies(edit self, replies: Map<Node, Reply>, kills: Map<Node, KillPoint>) {
   claim if @is_sound() {
-    are_on_record(replies, @history.events, old @history.events.size)
+    recording.has_all_replies(@history.events, old @history.events.size, replies)
   }
 
   nodes = replies.keys().sorted()
   for at, node in nodes {
     invariant if @is_sound() {
       every heard in nodes[..at] {
-        is_on_record(heard, replies[heard], @history.events, old @history.events.size)
+        recording.was_heard_out(@history.events, old @history.events.size, heard, replies[heard])
       }
     }
 
@@ -349,12 +285,17 @@ fn Run.take_reply(edit self, node: Node, reply: Reply, kill_point: KillPoint?) {
   claim if @is_sound() {
     (old self).is_sound()
       and reply.trouble is none
-      and are_recorded(node, reply.outputs + reply.late, @history.events, old @history.events.size)
+      and recording.appear_at(
+        @history.events,
+        old @history.events.size,
+        node,
+        reply.outputs + reply.late,
+      )
   }
 
   // A node is never blamed for skipping the entries in a snapshot, even one in this very reply.
   claim if (old self).is_sound() and @broken is not none and reply.trouble is none {
-    is_fair_blame(self, node, reply.outputs + reply.late, old @history.events.size)
+    recording.is_fair_blame(self, node, reply.outputs + reply.late, old @history.events.size)
   }
 
   outputs = reply.outputs + reply.late
@@ -368,7 +309,7 @@ fn Run.take_reply(edit self, node: Node, reply: Reply, kill_point: KillPoint?) {
     invariant (old @history.events).is_prefix_of(@history.events)
     invariant if @is_sound() { (old self).is_sound() }
     invariant @history.events.size == old @history.events.size + at
-    invariant are_recorded(node, outputs[..at], @history.events, old @history.events.size)
+    invariant recording.appear_at(@history.events, old @history.events.size, node, outputs[..at])
 
     if @protocol_breach(node, output) is some(trouble) { return @blame(node, trouble) }
     @take_output(node, output, was_killed: at >= lived)
@@ -379,21 +320,6 @@ fn Run.take_reply(edit self, node: Node, reply: Reply, kill_point: KillPoint?) {
   if kill_point is not none {
     @down.add(node)
     @history.record(@now, :killed(node))
-  }
-}
-
-// True if the events from `since` on are the node's first outputs, and its next is a message to
-// nobody, or a commit that skips an entry which none of its snapshots holds.
-spec fn is_fair_blame(run: Run, node: Node, outputs: [Output], since: Int) -> Bool {
-  events = run.history.events
-  taken = events.size - since
-  refused = outputs.get(taken) else return false
-  are_recorded(node, outputs[..taken], events, since) and match refused {
-    :send(outgoing) => outgoing.to >= run.node_count()
-    :commit(commit) => every event in events {
-      if event.action is :installed(by, index) and by == node { commit.index > index + 1 }
-    }
-    else => false
   }
 }
 
@@ -437,7 +363,7 @@ fn Run.protocol_breach(self, node: Node, output: Output) -> Text? {
 fn Run.take_output(edit self, node: Node, output: Output, was_killed: Bool = false) {
   claim (old @history.events).is_prefix_of(@history.events)
   claim @history.events.size == old @history.events.size + 1
-  claim records(@history.events[old @history.events.size].action, node, output)
+  claim recording.is_event_for(@history.events[old @history.events.size].action, node, output)
   claim if @is_sound() { (old self).is_sound() }
 
   match output {

@@ -4,7 +4,8 @@ import json { RawJson }
 import ./history { Action, Event }
 import ./monitor { Node }
 import ./protocol { Input }
-import ./relay { Message, MessageId, Partition }
+import ./relay { Flight, Message, MessageId, Partition }
+import ./run { Round, Run }
 
 // The latest partition, unless it has been healed.
 pub spec fn current_partition(events: [Event]) -> Partition? {
@@ -62,7 +63,7 @@ spec fn carries(input: Input, message: Message) -> Bool {
 }
 
 // The messages that are delivered to a node by the events from `since` on, in order.
-pub spec fn deliveries(events: [Event], since: Size, node: Node) -> [Message] {
+spec fn deliveries(events: [Event], since: Size, node: Node) -> [Message] {
   if events.size <= since { return [] }
   earlier = deliveries(events[..events.size - 1], since, node)
   if events[events.size - 1].action is :delivered(message) and message.to == node {
@@ -74,14 +75,14 @@ pub spec fn deliveries(events: [Event], since: Size, node: Node) -> [Message] {
 
 // True if the messages among the inputs are these and no others. They're matched one for one, since
 // a message that was dropped may look just like one that wasn't.
-pub spec fn hands_over(inputs: [Input], messages: [Message]) -> Bool {
+spec fn hands_over(inputs: [Input], messages: [Message]) -> Bool {
   given = inputs.filter(input => input is :message(_))
   given.size == messages.size and every at, message in messages { carries(given[at], message) }
 }
 
 // True if each message that's delivered from `since` on was sent from its receiver's side of the
 // current partition, and has never been dropped.
-pub spec fn may_all_arrive(events: [Event], since: Size) -> Bool {
+spec fn may_all_arrive(events: [Event], since: Size) -> Bool {
   every at in since..events.size {
     if events[at].action is :delivered(message) {
       was_sent(events, message)
@@ -89,4 +90,43 @@ pub spec fn may_all_arrive(events: [Event], since: Size) -> Bool {
         and has_clear_path(events, message)
     }
   }
+}
+
+// What holds at each step while a round is put together: every delivery from `since` on may arrive,
+// and the inputs so far, which are listed by node, hand over just those deliveries.
+pub spec fn inputs_match_history(inputs: [List<Input>], events: [Event], since: Size) -> Bool {
+  may_all_arrive(events, since)
+    and every node, received in inputs { hands_over(received, deliveries(events, since, node)) }
+}
+
+// True if each of these flights whose path is clear is still on its way, or has been delivered.
+pub spec fn none_withheld(
+  flights: Map<MessageId, Flight>,
+  run: Run,
+  node_count: Size,
+  since: Size,
+) -> Bool {
+  every id, flight in flights {
+    if has_clear_path(run.history.events, flight.message) {
+      run.relay.in_flight.get(id) == flight
+        or (flight.message.to < node_count
+          and deliveries(run.history.events, since, flight.message.to).has(flight.message))
+    }
+  }
+}
+
+// True if the nodes that are running are given just the messages that were delivered since `was`,
+// all of those may arrive, and none that's due and has a clear path is missing.
+pub spec fn is_right_round(round: Round, was: Run, now: Run) -> Bool {
+  (events, since) = (now.history.events, was.history.events.size)
+  may_all_arrive(events, since)
+    and every node, inputs in round.inputs {
+      not is_down(events, node) and hands_over(inputs, deliveries(events, since, node))
+    }
+    and every _, flight in was.relay.in_flight {
+      if flight.due <= was.now and has_clear_path(events, flight.message) {
+        round.inputs.has(flight.message.to)
+          and deliveries(events, since, flight.message.to).has(flight.message)
+      }
+    }
 }
