@@ -106,6 +106,7 @@ pub fn Run.failure(self) -> Failure? {
 }
 
 // Plays one tick. `exchange` carries out the round, and returns the reply of each node in it.
+// The steps of a tick follow this function, in the order that they're taken.
 pub fn Run.play_tick<E>(edit self, exchange: fn(Round) -> Map<Node, Reply> fails E) uses nothing {
   require @failure() is none
   claim before Run.ask(asking, round, _) { traffic.is_right_round(round, old self, asking) }
@@ -119,15 +120,6 @@ pub fn Run.play_tick<E>(edit self, exchange: fn(Round) -> Map<Node, Reply> fails
   round = @start_round(agenda)
   @take_replies(@ask(round, exchange), agenda.kills)
   if @failure() is none { @now += 1 }
-}
-
-// Every round goes to the nodes through here, so that claims can speak of it.
-fn Run.ask<E>(
-  self,
-  round: Round,
-  exchange: fn(Round) -> Map<Node, Reply> fails E,
-) -> Map<Node, Reply> {
-  exchange(round)
 }
 
 // Injects the tick's faults, and works out all that each node is given.
@@ -167,41 +159,6 @@ fn Run.start_round(edit self, agenda: Agenda) -> Round {
     inputs: @with_ticks(inputs),
     kills: agenda.kills.keys(),
   }
-}
-
-// The inputs of each node that's running, with the tick that ends them.
-fn Run.with_ticks(self, take inputs: List<List<Input>>) -> Map<Node, List<Input>> {
-  claim every node: Node {
-    result.has(node) == (node < (old inputs).size and not @down.has(node))
-  }
-
-  claim every node, received in result {
-    identical(received, (old inputs)[node] + [Input.tick(Time { tick: @now })])
-  }
-
-  var running = Map<Node, List<Input>>()
-  for node, received in take inputs {
-    if not @down.has(node) { running[node] = received + [:tick(Time { tick: @now })] }
-  }
-
-  running
-}
-
-// Takes what the nodes wrote after their last `done`. It counts as the end of the last tick, so
-// that a run of the same length replays a failure.
-pub fn Run.finish(edit self, replies: Map<Node, Reply>) uses nothing {
-  require @failure() is none, @now > 0
-  claim if @is_sound() {
-    recording.has_all_replies(@history.events, old @history.events.size, replies)
-  }
-
-  @now -= 1
-  @take_replies(replies, Map())
-  if @failure() is none { @now += 1 }
-}
-
-fn Run.blame(edit self, node: Node, take trouble: Text) {
-  if @broken is none { @broken = (node, trouble) }
 }
 
 fn Run.change_network(edit self, change: schedule.NetworkChange) {
@@ -259,6 +216,33 @@ fn Run.submit(edit self, request: Request, edit inputs: [List<Input>]) {
   Request { node, entry } = request
   @history.record(@now, :submitted(node, entry))
   inputs[node].push(:submit(Submit { entry }))
+}
+
+// The inputs of each node that's running, with the tick that ends them.
+fn Run.with_ticks(self, take inputs: List<List<Input>>) -> Map<Node, List<Input>> {
+  claim every node: Node {
+    result.has(node) == (node < (old inputs).size and not @down.has(node))
+  }
+
+  claim every node, received in result {
+    identical(received, (old inputs)[node] + [Input.tick(Time { tick: @now })])
+  }
+
+  var running = Map<Node, List<Input>>()
+  for node, received in take inputs {
+    if not @down.has(node) { running[node] = received + [:tick(Time { tick: @now })] }
+  }
+
+  running
+}
+
+// Every round goes to the nodes through here, so that claims can speak of it.
+fn Run.ask<E>(
+  self,
+  round: Round,
+  exchange: fn(Round) -> Map<Node, Reply> fails E,
+) -> Map<Node, Reply> {
+  exchange(round)
 }
 
 // A violation ends the run at once, but the other nodes are still heard after one has broken.
@@ -360,7 +344,11 @@ fn Run.protocol_breach(self, node: Node, output: Output) -> Text? {
   }
 }
 
-fn Run.take_output(edit self, node: Node, output: Output, was_killed: Bool = false) {
+fn Run.blame(edit self, node: Node, take trouble: Text) {
+  if @broken is none { @broken = (node, trouble) }
+}
+
+fn Run.take_output(edit self, node: Node, output: Output, was_killed: Bool) {
   claim (old @history.events).is_prefix_of(@history.events)
   claim @history.events.size == old @history.events.size + 1
   claim recording.is_event_for(@history.events[old @history.events.size].action, node, output)
@@ -386,4 +374,17 @@ fn Run.send(edit self, from: Node, outgoing: Outgoing, was_killed: Bool) {
   fate: Fate = if was_killed { :dropped(:sender_killed) } else { @source.fate(from, to) }
   message = @relay.send(@now, from, to, outgoing.body.json(), fate)
   @history.record(@now, :sent(message, fate))
+}
+
+// Takes what the nodes wrote after their last `done`. It counts as the end of the last tick, so
+// that a run of the same length replays a failure.
+pub fn Run.finish(edit self, replies: Map<Node, Reply>) uses nothing {
+  require @failure() is none, @now > 0
+  claim if @is_sound() {
+    recording.has_all_replies(@history.events, old @history.events.size, replies)
+  }
+
+  @now -= 1
+  @take_replies(replies, Map())
+  if @failure() is none { @now += 1 }
 }
