@@ -12,53 +12,40 @@ pub type SnapshotIndex = Int where 1 <= it <= 1 << 56
 // What two reports disagree about.
 pub type Violation = two_leaders(term: Int) | diverged(index: Index)
 
-// Who has led each term. `accepted` is every report that raised no alarm, as (term, node).
-pub type Leaders {
-  pub readonly by_term: Map<Int, Node> = Map(),
-  accepted: ProofOnly<List<(Int, Node)>> = proof_only([]),
-}
-  claim every report in @accepted { @by_term.get(report.0) == report.1 }
-  claim every term, node in @by_term { @accepted.has((term, node)) }
-  // No split brain goes unnoticed.
-  claim every a in @accepted {
-    every b in @accepted { a.0 != b.0 or a.1 == b.1 }
-  }
+// Who has led each term. History's claims say that this misses no split brain, and invents none.
+pub type Leaders { pub readonly by_term: Map<Int, Node> = Map() }
 
 pub fn Leaders.new() -> Leaders { Leaders {} }
 
 pub fn Leaders.report(edit self, node: Node, term: Int) -> Violation? {
-  claim (result is not none)
-    == any earlier in old @accepted { earlier.0 == term and earlier.1 != node }
   claim result is none or result == :two_leaders(term)
-  claim @accepted == if result is none { old @accepted + [(term, node)] } else { old @accepted }
 
   if @by_term.get(term) is some(leader) and leader != node { return :two_leaders(term) }
   @by_term[term] = node
-  @accepted = proof_only(@accepted + [(term, node)])
   none
 }
 
-// Entries by their index. Snapshots can leave gaps of any size between them. Those before the first
-// gap are in a list, which is much faster than a map.
-pub type Entries { prefix: List<Text> = [], after_gap: Map<Int, Text> = Map() }
+// Entries by their index, with gaps of any size where snapshots have left them. `prefix` is a list,
+// which is much faster than a map, and holds the entries that came in order from index 1. An entry
+// that comes ahead of its turn goes to `rest` and stays there, so the list can never grow past it,
+// even once the gap is filled.
+pub type Entries { prefix: List<Text> = [], rest: Map<Int, Text> = Map() }
   // No index is counted twice.
-  claim every index, _ in @after_gap { index > @prefix.size }
+  claim every index, _ in @rest { index > @prefix.size }
 
-pub fn Entries.count(self) -> Int { @prefix.size + @after_gap.size }
+pub fn Entries.count(self) -> Int { @prefix.size + @rest.size }
 
 // What claims use in place of `get`, since their numbers needn't fit in an Int.
-pub spec fn Entries.at(self, index: Int) -> Text? {
-  @prefix.get(index - 1) else @after_gap.get(index)
-}
+pub spec fn Entries.at(self, index: Int) -> Text? { @prefix.get(index - 1) else @rest.get(index) }
 
 fn Entries.get(self, index: Int) -> read Text? {
-  if 1 <= index <= @prefix.size { @prefix[index - 1] } else { @after_gap.get(index) }
+  if 1 <= index <= @prefix.size { @prefix[index - 1] } else { @rest.get(index) }
 }
 
 // Does nothing if the index already has an entry.
 fn Entries.add(edit self, index: Index, entry: Str) {
   if @get(index) is not none { return }
-  if index == @prefix.size + 1 { @prefix.push(entry) } else { @after_gap[index] = entry }
+  if index == @prefix.size + 1 { @prefix.push(entry) } else { @rest[index] = entry }
 }
 
 // Compares `entries`, the first of them at `start`, with the `known` ones. Returns the first index

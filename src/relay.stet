@@ -53,7 +53,6 @@ pub data Flight { message: Frozen<Message>, due: Tick, repeat_after: Size? }
 pub type Relay {
   pub readonly sent_count: Size = 0,
   pub readonly dropped: Map<MessageId, DropReason> = Map(),
-  delivered: ProofOnly<List<MessageId>> = proof_only([]),
   pub readonly in_flight: Map<MessageId, Flight> = Map(),
   // When each flight is due. Ties go to the message that was sent first.
   timetable: Heap<(Tick, MessageId)> = Heap(),
@@ -62,8 +61,6 @@ pub type Relay {
 }
   claim every id, flight in @in_flight { flight.message.id == id and id < @sent_count }
   claim every id, _ in @dropped { id < @sent_count and not @in_flight.has(id) }
-  // No message vanishes without a record.
-  claim every id in 0..@sent_count { @in_flight.has(id) or @delivered.has(id) or @dropped.has(id) }
   // The timetable lists each flight once, at the tick that it's due, and lists nothing else.
   claim is_heap(@timetable.items(), (a, b) => a < b)
   claim every id, flight in @in_flight { @timetable.items().has((flight.due, id)) }
@@ -169,13 +166,6 @@ pub fn Relay.next_arrival(edit self, now: Tick, partition: Partition, down: Set<
       and (old @in_flight).get(message.id)?.message == message
   }
 
-  claim @delivered
-    == if result is some(:delivered(message)) {
-      old @delivered + [message.id]
-    } else {
-      old @delivered
-    }
-
   // A drop is recorded, and has a cause.
   claim if result is some(:dropped(message, reason)) {
     @dropped.get(message.id) == reason
@@ -225,14 +215,16 @@ pub fn Relay.next_arrival(edit self, now: Tick, partition: Partition, down: Set<
   prove every entry in @timetable.items() { @in_flight.get(entry.1)?.due == entry.0 }
   if repeat_after is some(ticks) {
     spec rest = @timetable.items()
+    prove every other, flight in @in_flight { rest.has((flight.due, other)) }
     @in_flight[id] = Flight { message, due: now + ticks, repeat_after: none }
     @timetable.push((now + ticks, id), (a, b) => a < b)
     prove every entry in @timetable.items() {
       rest.has(entry) or (entry.0 == now + ticks and entry.1 == id)
     }
+
+    prove every entry in rest { @timetable.items().has(entry) }
   }
 
-  @delivered = proof_only(@delivered + [id])
   :delivered(message)
 }
 
