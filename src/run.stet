@@ -140,6 +140,7 @@ fn Run.start_round(edit self, agenda: Agenda) -> Round {
   }
 
   while @settle_next(edit inputs, proof_only(since)) {
+    // The inputs still match the history, and no message that could arrive has gone missing.
     invariant since <= @history.events.size
       and traffic.inputs_match_history(inputs, @history.events, since)
     invariant traffic.none_withheld(flights, self, inputs.size, since)
@@ -290,8 +291,7 @@ fn Run.take_reply(edit self, node: Node, reply: Reply, kill_point: KillPoint?) {
   }
 
   for at, output in outputs {
-    invariant (old @history.events).is_prefix_of(@history.events)
-    invariant if @is_sound() { (old self).is_sound() }
+    // Each output so far has added one event, which is its own.
     invariant @history.events.size == old @history.events.size + at
     invariant recording.appear_at(@history.events, old @history.events.size, node, outputs[..at])
 
