@@ -2,7 +2,6 @@ import json
 import ./made_up { committed, led, saved, sent, without_faults }
 import ./protocol { Output }
 import ./run { Reply }
-import ./schedule { Setup }
 
 // Plays a run in which the nodes write only these outputs, each given as (tick, node, output).
 fn outcome_of(setup: Setup, ticks: Int, script: [(Int, Node, Output)]) -> Text {

@@ -1,3 +1,4 @@
+import ./history { Action, Event }
 import ./made_up { committed, installed, led, saved, sent, without_faults }
 
 fn calm_run() -> Run { Run.new(without_faults(3)) }
@@ -128,21 +129,21 @@ test "the order that replies come in makes no difference" (seed: u64) {
 }
 
 // The partitions, heals, kills and restarts that a schedule plans for a run's first 60 ticks.
-fn planned(setup: Setup) -> List<history.Event> {
-  var schedule = Schedule.new(setup), events = List<history.Event>()
+fn planned(setup: Setup) -> List<Event> {
+  var schedule = Schedule.new(setup), events = List<Event>()
   for tick in 0..60 {
     agenda = schedule.agenda(tick)
-    var actions = List<history.Action>()
+    var actions = List<Action>()
     if agenda.network is some(change) {
       actions.push(if change is :partition(partition) { :partitioned(partition) } else { :healed })
     }
 
     if tick > 0 {
-      actions.append(agenda.starts.map(start => history.Action.restarted(start.node)))
+      actions.append(agenda.starts.map(start => Action.restarted(start.node)))
     }
 
     for node, _ in agenda.kills { actions.push(:killed(node)) }
-    events.append(actions.map(action => history.Event { tick, action }))
+    events.append(actions.map(action => Event { tick, action }))
   }
 
   events
@@ -157,7 +158,7 @@ test "a run has the faults that its seed planned, whatever the nodes write" (
     if is_silent { Reply {} } else { chatter(round, node, 3) }
   })
 
-  var links = Schedule.new(setup), faults = List<history.Event>()
+  var links = Schedule.new(setup), faults = List<Event>()
   for event in run.history.events {
     match event.action {
       :partitioned(_) | :healed | :restarted(_) | :killed(_) => faults.push(event)
