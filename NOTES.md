@@ -20,13 +20,11 @@ These hold under any seed and any plan.
 - In one tick, nodes' outputs are taken in the order of their numbers. A run stops at its first violation, which is reported ahead of a node that breaks in the same tick, even in a try of `shrink`. Once a run has failed, the output that's still unread isn't judged.
 - Every entry that's committed is compared with the others at its index, whichever comes first, even if it's below its node's snapshot. That includes what the node reported before a restart, so it can diverge from itself.
 - Entries are compared as JSON values, so spacing, the order of members and `1` against `1.0` don't matter. They needn't be ones that a client submitted.
-- A snapshot says nothing about its entries, and may cover indexes that no node has committed.
-- The index of a commit or a snapshot may be spelled `3.0`, but `3e0` breaks the protocol.
 - A `save` whose key has half of a surrogate pair breaks the protocol, since the key couldn't be given back as it was. Values, bodies and entries may have one.
 
 ### Kills and late output
-- A kill doesn't wait for the lines that a node writes after its `done`, but those that were already written are judged. A plan's kill counts them like any others, though not the `done` itself. A seeded kill only lets them out to keep a report.
-- What a node writes after the run's last `done` has to follow the protocol too, so a "bye" on stdout ends the run with exit code 3. Its messages are numbered on from its others of the last tick. Its exit code doesn't matter, and what it would have written after its second to exit isn't judged.
+- The lines that a node has written after its `done` by the time of its kill are judged. A plan's kill counts them like any others, though not the `done` itself. A seeded kill only lets them out to keep a report.
+- What a node writes after the run's last `done` has to follow the protocol too, so a "bye" on stdout ends the run with exit code 3. Its messages are numbered on from its others of the last tick. What it would have written after its second to exit isn't judged.
 - However a node's process ends, a last line that has no line ending counts if it's whole, and is ignored otherwise. Its bytes count against `--max-output` either way.
 
 ### A node's time and output
@@ -43,7 +41,7 @@ These hold under any seed and any plan.
 ### Reports
 - The printed fault schedule lists every partition, heal, kill and restart. It doesn't list the messages' faults, though a seeded run gives their rates.
 - When a node crashes, hangs or breaks the protocol, the first 100 events of that tick are printed in place of a stretch.
-- The count of entries committed is the number of indexes at which some node committed one. If it's 0, the run passes and its line says so, even if it has snapshots.
+- The count of entries committed is the number of indexes at which some node committed one.
 - The replay options include `--timeout` and `--max-output` unless they have their default values. A saved plan holds neither, so `play` needs them again.
 
 ### Plans
